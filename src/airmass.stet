@@ -1,0 +1,58 @@
+// How much air a target is seen through, compared with looking straight up.
+import ./night { Second }
+import ./sky { Track }
+
+pub type Airmass = Decimal(3)
+
+// No target is ever under an airmass of 1.
+pub type Limit = Airmass where it > 1, "must be above 1"
+
+// Nearer the horizon than this, which is 0.2 arcseconds, a target counts as set.
+const lowest_sine = 1e-6
+
+// Returns the secant of the zenith angle, or none if the target isn't above the horizon. It's
+// rounded down, so that it's under a limit just when the unrounded number is.
+pub fn at(track: Track, second: Int) -> Airmass? {
+  sine = track.sine_of_altitude(second)
+  if sine < lowest_sine { return none }
+  Airmass.units((1000.0 / sine).floor().to_int() else panic("a track's sines are finite"))
+}
+
+pub spec fn is_under(limit: Airmass, track: Track, second: Second) -> Bool {
+  at(track, second) is some(airmass) and airmass < limit
+}
+
+pub spec fn stays_under(limit: Airmass, track: Track, first: Second, last: Second) -> Bool {
+  every second in first..=last { is_under(limit, track, second) }
+}
+
+pub spec fn is_worst(worst: Airmass, track: Track, first: Second, last: Second) -> Bool {
+  (every second in first..=last { at(track, second) is some(airmass) and airmass <= worst })
+    and (any second in first..=last { at(track, second) == worst })
+}
+
+// `too_low` has the first second at which the target isn't under the limit.
+pub type Verdict = worst(Airmass) | too_low(Second)
+
+// Looks at every second from `first` to `last`. The two ends aren't enough, since a target that
+// passes beneath the pole is lowest in between.
+pub fn check(limit: Airmass, track: Track, first: Second, last: Second) -> Verdict {
+  require first <= last
+
+  claim (result is :worst(_)) == stays_under(limit, track, first, last)
+  claim if result is :worst(worst) { is_worst(worst, track, first, last) }
+  claim if result is :too_low(second) {
+    first <= second <= last
+      and not is_under(limit, track, second)
+      and every earlier in first..second { is_under(limit, track, earlier) }
+  }
+
+  var worst = at(track, first) else return :too_low(first)
+  for second in first..last + 1 {
+    airmass = at(track, second) else return :too_low(second)
+    if airmass >= limit { return :too_low(second) }
+    worst = max(worst, airmass)
+  }
+
+  :worst(worst)
+}

@@ -1,0 +1,41 @@
+// At this moment and longitude, a right ascension of 280.46° is on the meridian.
+fn track(latitude: sky.Latitude, hour_angle: F64, declination: F64) -> Track {
+  Track(
+    sky.Place { latitude, longitude: 0.0 },
+    sky.Position { right_ascension: 280.460_618_37 - hour_angle, declination },
+    Moment.from_seconds(946_728_000),
+  )
+}
+
+test "airmass is the secant of the zenith angle, rounded down" {
+  expect at(track(50.0, 0.0, 49.0), 0) == 1.0
+  expect at(track(50.0, 0.0, 5.0), 0) == 1.414
+  expect at(track(50.0, 0.0, -9.999), 0) == 1.999
+  expect at(track(50.0, 0.0, -10.001), 0) == 2.0
+  expect at(track(50.0, 0.0, -39.0), 0) == 57.298
+}
+
+test "a target on or below the horizon has no airmass" {
+  expect at(track(50.0, 0.0, each(-40.0, -40.1, -90.0)), 0) is none
+  expect check(100.0, track(50.0, 0.0, -50.0), 7, 9) == :too_low(7)
+}
+
+test "a setting target is refused from the second that it reaches the limit" {
+  // From the equator it's 60° from the zenith after a sixth of a sidereal day, or 14,360.7 s.
+  setting = track(0.0, 0.0, 0.0)
+  expect check(2.0, setting, 0, 14_360) == :worst(1.999)
+  expect check(2.0, setting, 0, 14_361) == :too_low(14_361)
+}
+
+test "a rising target is worst at its first second" {
+  expect check(2.0, track(0.0, -45.0, 0.0), 0, 3600) == :worst(1.414)
+}
+
+test "a target that passes beneath the pole is worst in the middle" {
+  // It dips to 29° after two hours, and is above 30° at both ends.
+  dipping = track(50.0, 150.0, 69.0)
+  expect at(dipping, 0) is some(first) and first < 2.0
+  expect at(dipping, 14_400) is some(last) and last < 2.0
+  expect check(2.0, dipping, 0, 14_400) is :too_low(_)
+  expect check(3.0, dipping, 0, 14_400) == :worst(2.062)
+}

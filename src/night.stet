@@ -1,0 +1,64 @@
+// The dark hours of one date at one place. Times within a night are whole seconds after dusk.
+import time
+import zone
+import ./sky
+
+pub const day_seconds = 86_400
+
+pub type Second = Int where 0 <= it <= day_seconds
+
+// How far below the horizon the Sun is when twilight begins, in degrees.
+pub type Depression = F64 where 0.0 <= it <= 18.0, "must be from 0 to 18"
+
+// The sky's formulas are fitted to the centuries around 2000.
+pub type Evening = time.Date where 1900 <= it.year <= 2199, "must be in the years 1900 to 2199"
+
+// Morning twilight begins at second `dawn`.
+pub data Night { evening: Evening, place: sky.Place, dusk: Moment, dawn: Second }
+
+pub fn Night.moment(self, second: Int) -> Moment { @dusk + Duration.from_seconds(second) }
+
+pub fn Night.track(self, j2000: sky.Position) -> sky.Track {
+  sky.Track(@place, sky.precessed(j2000, @dusk), @dusk)
+}
+
+// The first noon by the mean Sun after the date begins. Clocks can be a day away from the Sun, as
+// in Kiritimati, so the longitude alone doesn't say which noon that is.
+fn noon(place: sky.Place, clocks: zone.Zone, date: time.Date) -> Moment {
+  seconds_east = (place.longitude * 240.0).round().to_int() else panic("a longitude is finite")
+  midnight = clocks.start_of_day(date)
+  wait = (day_seconds / 2 - seconds_east - midnight.seconds()).floor_mod(day_seconds)
+  midnight + Duration.from_seconds(wait)
+}
+
+// Returns the longest stretch of darkness from this date's noon to the next, or none if it never
+// gets dark. Only near a pole can there be two.
+pub fn find(place: sky.Place, twilight: Depression, clocks: zone.Zone, evening: Evening) -> Night? {
+  start = noon(place, clocks, evening)
+  var longest: Night? = none, dark_since = 0
+  for second in 0..day_seconds {
+    if not sky.is_sun_below(place, start + Duration.from_seconds(second), twilight) {
+      dark_since = second + 1
+      continue
+    }
+
+    dawn = second + 1 - dark_since
+    if dawn > (longest?.dawn else 0) {
+      longest = Night { evening, place, dusk: start + Duration.from_seconds(dark_since), dawn }
+    }
+  }
+
+  longest
+}
+
+// Returns the date of the night that's under way, or else today's. It's none if the computer's
+// clock is outside an Evening's years.
+pub fn tonight(place: sky.Place, twilight: Depression, clocks: zone.Zone, now: Moment) -> Evening? {
+  today = clocks.to_local(now).date
+  yesterday = try Evening.of(try today.plus_days(-1))
+  if find(place, twilight, clocks, yesterday) is some(last) and now < last.moment(last.dawn) {
+    return yesterday
+  }
+
+  Evening.of(today)
+}
