@@ -1,0 +1,66 @@
+fn named(names: [Str]) -> Catalog {
+  parse("name,ra,dec\n" + names.map(name => "{name},01:00,+02:00\n").join(""))
+}
+
+fn Catalog.found(self, typed: Str) -> List<Text> { @search(typed, 3).map(target => target.name) }
+
+test "positions are read in each way of writing them" {
+  (ra, dec) = each(("05:37:30", "-00:30:00"), (" 5 37 30.0", "-0 30 0 "), ("05:37.5", "-00:30"))
+  catalog = parse("dec,type,name,ra\r\n{dec},star, HD   1 ,{ra}\r\n\r\n")
+  target = catalog.lookup("HD 1") else panic("it's there")
+  expect target.name == "HD 1"
+  expect (target.j2000.right_ascension - 84.375).abs() < 1e-9
+  expect target.j2000.declination == -0.5
+}
+
+expect declination("+90:00:00") == 90.0
+expect declination("12:45") == 12.75
+
+test "a position that's out of range or could be misread is refused" {
+  bad = each(
+    "",
+    "5.59",
+    "12:60",
+    "12:00:60",
+    "12.5:30",
+    "1:2:3:4",
+    "12:-5",
+    "12:",
+    "1:1e1",
+    "+-1:0",
+  )
+  expect right_ascension(bad) is none and declination(bad) is none
+  expect right_ascension("24:00") is none and right_ascension("-01:00") is none
+  expect declination("-90:00:01") is none
+}
+
+test "a bad row is reported with its line" {
+  expect named(["M1", "M2", "M1"]) fails BadRow { line: 4, problem: :repeated_name }
+  expect named([each(" ", "M\u{1b}1")]) fails BadRow { line: 2, problem: :bad_name }
+  expect parse("name,ra,dec\nM1,83.6,22:01") fails BadRow { line: 2, problem: :bad_ra }
+  expect parse("name,ra,dec\nM1,05:34,north") fails BadRow { line: 2, problem: :bad_dec }
+  expect parse("name,ra\nM1,05:34") fails csv.RecordError { .. }
+}
+
+test "a whole name is found whatever its case and spaces" {
+  expect named(["NGC 89", "NGC 891"]).lookup(each("ngc891", "NGC 891", "Ngc 8 91"))?.name
+    == "NGC 891"
+}
+
+test "a partial name isn't taken for a target, even if only one matches" {
+  expect named(["M31"]).lookup(each("M3", "")) is none
+}
+
+test "names that differ only in case have to be typed exactly" {
+  catalog = named(["mu Cep", "MU Cep"])
+  expect catalog.lookup("mu Cep")?.name == "mu Cep" and catalog.lookup("MU Cep")?.name == "MU Cep"
+  expect catalog.lookup("mu cep") is none
+}
+
+test "a search ranks partial and abbreviated names" {
+  catalog = named(["M31", "M13", "M3", "Orion Nebula", "Owl Nebula", "NGC 7331"])
+  expect catalog.found("m3") == ["M3", "M31", "M13"]
+  expect catalog.found("ORINEB") == ["Orion Nebula"]
+  expect catalog.found("n 7331") == ["NGC 7331"]
+  expect catalog.found("vega").is_empty()
+}
