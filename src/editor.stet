@@ -1,0 +1,87 @@
+// Carries out the observer's commands on one night's sequence.
+import unicode
+import ./catalog { Catalog }
+import ./command { Request, Verb }
+import ./report { Report }
+import ./sequence { Edit, Exposure, Sequence }
+import ./site { Site }
+
+const max_suggestions = 3
+const max_found = 20
+
+pub type Editor {
+  site: Site,
+  pub readonly catalog: Catalog,
+  pub readonly sequence: Sequence,
+  report: Report,
+}
+
+pub type Reply = text(Text) | nothing | quit
+pub data Refused { reason: Text }
+
+pub fn Editor.new(take site: Site, take catalog: Catalog, take sequence: Sequence) -> Editor {
+  report = Report(sequence.night, site.clocks())
+  Editor { site, catalog, sequence, report }
+}
+
+pub fn Editor.overview(self) -> Text {
+  "{@report.heading(@site.name)}\n{@report.listing(@sequence)}"
+}
+
+fn Editor.help(self) -> Text {
+  unicode.format_table(Verb.all.map(verb => [verb.usage(), Text(verb.purpose)]), [])
+    + "A LENGTH is one frame's, such as 90 or 5m, and each readout takes {@site.readout_seconds}s.\n"
+    + "The usual airmass limit is {@site.airmass_limit}. Filters: {@site.filters.join(" ")}"
+}
+
+fn Editor.unknown_target(self, name: Str) -> Refused {
+  near = @catalog.search(name, max_suggestions).map(target => target.name)
+  hint = if near.is_empty() { "" } else { " Did you mean {near.join(" or ")}?" }
+  Refused { reason: "the catalog has no '{name}'.{hint}" }
+}
+
+fn Editor.exposure(self, request: Request) -> Exposure {
+  if not @site.filters.any(filter => filter == request.filter) {
+    fail Refused {
+      reason: "'{request.filter}' isn't one of the filters: {@site.filters.join(" ")}",
+    }
+  }
+
+  Exposure {
+    target: @catalog.lookup(request.target) else fail @unknown_target(request.target),
+    filter: request.filter,
+    count: request.count,
+    length: request.length,
+    limit: request.limit else @site.airmass_limit,
+  }
+}
+
+fn Editor.find(self, typed: Str) -> Text {
+  // One more than is shown tells whether there are others.
+  found = @catalog.search(typed, max_found + 1)
+  if found.is_empty() { return "Nothing in the catalog matches." }
+
+  listing = found.first_items(max_found).map(target => target.name).join("\n")
+  if found.size > max_found { "{listing}\nThere are more. Type more of the name." } else { listing }
+}
+
+// Runs one typed line, or fails with Refused.
+pub fn Editor.run(edit self, line: Str) -> Reply {
+  claim if fails { identical(self, old self) }
+
+  parsed = command.parse(line) catch mistake { fail Refused { reason: mistake.message() } }
+  wanted = parsed else return :nothing
+  change: Edit = match wanted {
+    :add(request) => :insert(@sequence.slots.size, @exposure(request))
+    :insert(at, request) => :insert(at, @exposure(request))
+    :move(from, to) => :move(from, to)
+    :delete(at) => :delete(at)
+    :show => return :text(@overview())
+    :find(typed) => return :text(@find(typed))
+    :help => return :text(@help())
+    :quit => return :quit
+  }
+
+  @sequence.apply(change) catch refusal { fail Refused { reason: @report.refusal(refusal) } }
+  :text(@report.listing(@sequence))
+}

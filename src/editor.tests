@@ -1,0 +1,48 @@
+import ./fixtures { kitt_peak, night_of, targets }
+
+fn editor_after(lines: [Str]) -> Editor {
+  var editor = Editor(kitt_peak(), targets(), Sequence(night_of(kitt_peak()), 20, []))
+  for line in lines { _ = editor.run(line) }
+  editor
+}
+
+fn Editor.summary(self) -> List<Text> {
+  @sequence.exposures().map(it => "{it.target.name} {it.filter} {it.count} {it.length} {it.limit}")
+}
+
+fn Editor.reply(edit self, line: Str) -> Text {
+  reply = @run(line) catch refused { return refused.reason }
+  if reply is :text(text) { text } else { "" }
+}
+
+test "exposures are added, inserted, moved and deleted" {
+  var editor =
+    editor_after(["add m31 V 3 2m", "add M33 R 1 60 under 1.2", "insert 1 ngc891 B 2 30"])
+  expect editor.summary() == ["NGC 891 B 2 30 2.000", "M31 V 3 120 2.000", "M33 R 1 60 1.200"]
+  _ = editor.run("move 1 3")
+  _ = editor.run("delete 2")
+  expect editor.summary() == ["M31 V 3 120 2.000", "NGC 891 B 2 30 2.000"]
+}
+
+test "each kind of refusal is explained, and changes nothing" {
+  var editor = editor_after(["add NGC 7331 V 1 1h"])
+  before = editor.overview()
+  for (line, reason) in [
+    ("add orion V 1 60", "the catalog has no 'orion'. Did you mean Orion Nebula?"),
+    ("add Sirius V 1 60", "the catalog has no 'Sirius'."),
+    ("add M31 v 1 60", "'v' isn't one of the filters: U B V R I Ha"),
+    ("add M31 V 0 60", "'0' isn't a count from 1 to 86400."),
+    ("move 1", "expected move N M"),
+    ("insert 3 M31 V 1 60", "the sequence has no number 3."),
+    ("insert 1 M31 V 1 1h", "NGC 7331, as number 2, would be at airmass 2.000"),
+  ] {
+    expect editor.reply(line).starts_with(reason)
+    expect editor.overview() == before
+  }
+}
+
+test "help lists every command, and the site's filters" {
+  var editor = editor_after([])
+  help = editor.reply("help")
+  expect Verb.all.all(verb => help.contains(verb.usage())) and help.ends_with("U B V R I Ha")
+}
