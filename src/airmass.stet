@@ -56,3 +56,21 @@ pub fn check(limit: Airmass, track: Track, first: Second, last: Second) -> Verdi
 
   :worst(worst)
 }
+
+pub data Window { first: Second, last: Second }
+
+// Returns each stretch before `end` in which the target is under the limit.
+pub fn windows(limit: Airmass, track: Track, end: Second) -> List<Window> {
+  var found = List<Window>()
+  for second in 0..end {
+    if not (at(track, second) is some(airmass) and airmass < limit) { continue }
+
+    if edit found.last() is some(open) and open.last == second - 1 {
+      open.last = second
+    } else {
+      found.push(Window { first: second, last: second })
+    }
+  }
+
+  found
+}

@@ -39,3 +39,15 @@ test "a target that passes beneath the pole is worst in the middle" {
   expect check(2.0, dipping, 0, 14_400) is :too_low(_)
   expect check(3.0, dipping, 0, 14_400) == :worst(2.062)
 }
+
+test "a target's windows are the longest stretches that pass the check" {
+  expect windows(2.0, track(0.0, 0.0, 0.0), 36_000) == [Window { first: 0, last: 14_360 }]
+  expect windows(2.0, track(50.0, 0.0, -50.0), 36_000).is_empty()
+
+  dipping = track(50.0, 150.0, 69.0)
+  [before, after] = windows(2.0, dipping, 36_000) else panic("the dip splits the night in two")
+  expect before.first == 0 and after.last == 35_999
+  expect check(2.0, dipping, 0, 35_999) == :too_low(before.last + 1)
+  expect check(2.0, dipping, after.first, after.last) is :worst(_)
+  expect check(2.0, dipping, after.first - 1, after.last) is :too_low(_)
+}

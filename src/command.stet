@@ -12,7 +12,7 @@ pub table Verb | operands: Str        | purpose: Str {
   move         | "N M"                | "make number N number M"
   delete       | "N"                  | "delete number N"
   show         | ""                   | "print the sequence"
-  find         | "[NAME]"             | "search the catalog"
+  find         | "[NAME]"             | "say when targets are up"
   help         | ""                   | "list the commands"
   quit         | ""                   | "leave the editor"
 }

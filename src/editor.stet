@@ -61,7 +61,7 @@ fn Editor.find(self, typed: Str) -> Text {
   found = @catalog.search(typed, max_found + 1)
   if found.is_empty() { return "Nothing in the catalog matches." }
 
-  listing = found.first_items(max_found).map(target => target.name).join("\n")
+  listing = @report.visibility(found.first_items(max_found), @site.airmass_limit)
   if found.size > max_found { "{listing}\nThere are more. Type more of the name." } else { listing }
 }
 

@@ -46,3 +46,13 @@ test "help lists every command, and the site's filters" {
   help = editor.reply("help")
   expect Verb.all.all(verb => help.contains(verb.usage())) and help.ends_with("U B V R I Ha")
 }
+
+test "find says when each match is well placed" {
+  var editor = editor_after([])
+  expect editor.reply("find m31") == "Target  Under airmass 2.000\nM31     19:04:32 to 23:05:49"
+  expect editor.reply("find vega").ends_with("Vega    not tonight")
+  expect editor.reply("find sirius") == "Nothing in the catalog matches."
+
+  everything = editor.reply("find").lines()
+  expect everything.size == 22 and everything[21].starts_with("There are more.")
+}

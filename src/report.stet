@@ -3,7 +3,7 @@ import unicode
 import zone
 import ./airmass
 import ./night { Night }
-import ./sequence { Exposure, Refusal, Sequence }
+import ./sequence { Exposure, Refusal, Sequence, Target }
 
 pub type Report { night: Night, clocks: zone.Zone }
 
@@ -56,6 +56,18 @@ pub fn Report.listing(self, sequence: Sequence) -> Text {
 
   unicode.format_table(rows, Column.all.map(column => column.align))
     + "{span(@night.dawn - last.end)} left before twilight."
+}
+
+// Lists the times at which each target is under the limit.
+pub fn Report.visibility(self, targets: [Target], limit: airmass.Limit) -> Text {
+  var rows: List<List<Text>> = [["Target", "Under airmass {limit}"]]
+  for target in targets {
+    times = airmass.windows(limit, @night.track(target.j2000), @night.dawn)
+      .map(window => "{@time(window.first)} to {@time(window.last)}")
+    rows.push([target.name, if times.is_empty() { "not tonight" } else { times.join(", ") }])
+  }
+
+  unicode.format_table(rows, []).trim_end()
 }
 
 fn label(index: Size, exposure: Exposure) -> Text {
