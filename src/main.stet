@@ -1,9 +1,13 @@
-// nightseq SITE CATALOG: reads the site's files, and then a command from each line of input.
+// nightseq SITE CATALOG: reads the site's files, and then commands from a prompt or a pipe.
 import cli
 import io
 import printf
+import screen_io
 import system
+import terminal
+import extra/prompt
 import ./catalog
+import ./completion
 import ./editor { Editor }
 import ./night
 import ./sequence { Sequence }
@@ -78,11 +82,36 @@ fn run_plain_lines(edit editor: Editor) -> u8 {
   exit_code
 }
 
+fn run_prompt(edit editor: Editor) {
+  var input = prompt.Input.new("> ", [])
+  loop {
+    typed = terminal.prompt(screen => with screen_io.ScreenIo = screen {
+      input.read(complete: before => completion.complete(editor.catalog, before))
+    })
+
+    match typed {
+      :text(text) => for line in text.lines() {
+        if run_line(edit editor, line) is :quit { return }
+      }
+      :interrupted => {}
+      :eof => return
+    }
+  }
+}
+
+fn run_session(edit editor: Editor) -> u8 {
+  Console.print(editor.overview())
+  if not Terminal.is_terminal(:input) { return run_plain_lines(edit editor) }
+
+  Console.print("Type help for the commands. Tab completes a target's name.")
+  run_prompt(edit editor) catch terminal.NoTerminal(_) { return run_plain_lines(edit editor) }
+  0
+}
+
 fn give_up(reason: Str) -> u8 { io.report(2, "nightseq: {system.unquoted_line(reason)}") }
 
 fn main() -> u8 {
   options = cli.read<Options>("nightseq") catch e { return cli.report(e) }
   var editor = open(options) catch e { return give_up(e.reason) }
-  Console.print(editor.overview())
-  run_plain_lines(edit editor) catch e { give_up("{e}") }
+  run_session(edit editor) catch e { give_up("{e}") }
 }

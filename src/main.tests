@@ -1,5 +1,6 @@
 // These tests run the real main on a simulated machine.
-import server/scenarios { CommandResult, run_command }
+import extra/tui
+import server/scenarios { CommandResult, HostProcess, becomes_true, run_command, start_command }
 import ./fixtures { catalog_csv, site_json }
 
 const january = "site.json catalog.csv --date 2027-01-07"
@@ -57,5 +58,57 @@ test "the editor doesn't start without a site, a catalog and a night" with scena
 
     far = run_command("site.json catalog.csv --date 9999-12-31")
     expect far.exit_code == 2 and far.stderr.contains("must be in the years 1900 to 2199")
+  })
+}
+
+fn screen(editor: HostProcess) -> Text {
+  var pane = tui.Pane.new(80, 24, 0)
+  _ = pane.push(editor.terminal_output().bytes)
+  pane.frame(0).text()
+}
+
+// Types the keys, and waits for the screen to show the text.
+fn press(editor: HostProcess, keys: Str, expected: Str) {
+  editor.type_text(keys)
+  expect becomes_true(1s, () => screen(editor).contains(expected))
+}
+
+const up_arrow = "\u{1b}[A"
+const control_c = "\u{3}"
+const control_d = "\u{4}"
+
+test "at a terminal, Tab completes a target and Up recalls a command" with scenarios {
+  at_kitt_peak(() => {
+    editor = start_command(january, has_terminal: true)
+    press(editor, "", ">")
+    press(editor, "add andgal\t", "> add Andromeda Galaxy")
+    press(editor, "V 1 60\r", "1  19:04:32  19:05:32  Andromeda Galaxy")
+    press(editor, "{up_arrow}\r", "2  19:05:52  19:06:52  Andromeda Galaxy")
+
+    // Ctrl-C drops the line, and keeps the sequence.
+    press(editor, "delete 1{control_c}", "^C")
+    press(editor, "add M33 V 1 60\r", "3  19:07:12  19:08:12  M33")
+    press(editor, "delete 9\r", "Refused")
+    editor.type_text(control_d)
+    expect editor.wait_for_exit(1s) == 0
+  })
+}
+
+test "each line of a paste is a command" with scenarios {
+  at_kitt_peak(() => {
+    editor = start_command(january, has_terminal: true)
+    press(editor, "", ">")
+    press(editor, "\u{1b}[200~add M31 V 1 60\radd M33 V 1 60\u{1b}[201~\r", "2  19:05:52")
+    editor.type_text("quit\r")
+    expect editor.wait_for_exit(1s) == 0
+  })
+}
+
+test "a dumb terminal gets plain lines" with scenarios {
+  at_kitt_peak(() => {
+    editor = start_command("TERM=dumb {january}", has_terminal: true)
+    press(editor, "add M31 V 1 60\r", "1  19:04:32  19:05:32  M31")
+    editor.type_text("quit\r")
+    expect editor.wait_for_exit(1s) == 0
   })
 }

@@ -1,0 +1,27 @@
+import ./fixtures { targets }
+
+// Returns the whole line that each candidate would make.
+fn completed(typed: Str) -> List<Text> {
+  found = complete(targets(), typed)
+  found.candidates.map(candidate => "{typed[..found.start]}{candidate}")
+}
+
+test "the first word completes to a command" {
+  expect completed(" in") == [" insert "]
+  expect completed("").size == Verb.all.size
+}
+
+test "a target completes from a partial or abbreviated name, best first" {
+  expect completed("add m8") == ["add M81 ", "add M82 "]
+  expect completed("insert  12 ori neb") == ["insert  12 Orion Nebula "]
+  expect completed("show\nfind whirl") == ["show\nfind Whirlpool Galaxy "]
+}
+
+test "nothing is offered where no target belongs" {
+  expect completed(each("insert 1", "delete 1", "move 1 ", "look m", "add M31 V 3")).is_empty()
+}
+
+test "any text can be completed" (verb: Verb?, typed: Text) {
+  line = if verb is some(known) { "{known.name} {typed}" } else { typed }
+  expect completed(line).all(whole => whole.ends_with(" "))
+}
