@@ -2,7 +2,7 @@
 import time
 import unicode
 import ./airmass { Airmass }
-import ./sequence { Count, Length }
+import ./sequence { Count, Exposure, Length }
 
 const exposure_usage = "TARGET FILTER COUNT LENGTH [under AIRMASS]"
 
@@ -12,6 +12,7 @@ pub table Verb | operands: Str        | purpose: Str {
   move         | "N M"                | "make number N number M"
   delete       | "N"                  | "delete number N"
   show         | ""                   | "print the sequence"
+  export       | ""                   | "print it as add commands"
   find         | "[NAME]"             | "say when targets are up"
   help         | ""                   | "list the commands"
   quit         | ""                   | "leave the editor"
@@ -29,6 +30,7 @@ pub type Command =
   | move(from: Size, to: Size)
   | delete(at: Size)
   | show
+  | export
   | find(Text)
   | help
   | quit
@@ -98,9 +100,16 @@ pub fn parse(line: Str) -> Command? {
     (:move, [from, to]) => :move(index(from), index(to))
     (:delete, [at]) => :delete(index(at))
     (:show, []) => :show
+    (:export, []) => :export
     (:find, _) => :find(operands.join(" "))
     (:help, []) => :help
     (:quit, []) => :quit
     else => fail Mistake.usage(verb)
   }
+}
+
+// Returns the line that adds this exposure.
+pub fn to_add(exposure: Exposure) -> Text {
+  "add {exposure.target.name} {exposure.filter} {exposure.count} {exposure.length} "
+    + "under {exposure.limit}"
 }

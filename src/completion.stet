@@ -17,7 +17,7 @@ fn target_start(text: Str, verb: Verb, operands_start: Size) -> Size? {
   match verb {
     :add | :find => operands_start
     :insert => next_word(text, operands_start)
-    :move | :delete | :show | :help | :quit => none
+    :move | :delete | :show | :export | :help | :quit => none
   }
 }
 

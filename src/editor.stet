@@ -65,6 +65,12 @@ fn Editor.find(self, typed: Str) -> Text {
   if found.size > max_found { "{listing}\nThere are more. Type more of the name." } else { listing }
 }
 
+// Typed into a new editor, these lines make the sequence again.
+fn Editor.export(self) -> Text {
+  lines = @sequence.exposures().map(exposure => command.to_add(exposure))
+  (["# {@report.heading(@site.name)}"] + lines).join("\n")
+}
+
 // Runs one typed line, or fails with Refused.
 pub fn Editor.run(edit self, line: Str) -> Reply {
   claim if fails { identical(self, old self) }
@@ -77,6 +83,7 @@ pub fn Editor.run(edit self, line: Str) -> Reply {
     :move(from, to) => :move(from, to)
     :delete(at) => :delete(at)
     :show => return :text(@overview())
+    :export => return :text(@export())
     :find(typed) => return :text(@find(typed))
     :help => return :text(@help())
     :quit => return :quit

@@ -56,3 +56,11 @@ test "find says when each match is well placed" {
   everything = editor.reply("find").lines()
   expect everything.size == 22 and everything[21].starts_with("There are more.")
 }
+
+test "exported commands make the same sequence again" {
+  var editor = editor_after(["add crabnebula Ha 2 5m under 1.75", "insert 1 m31 V 3 90"])
+  lines = editor.reply("export")
+  expect lines.lines()[1..]
+    == ["add M31 V 3 90 under 2.000", "add Crab Nebula Ha 2 300 under 1.750"]
+  expect editor_after(lines.lines()).sequence.slots == editor.sequence.slots
+}
