@@ -22,3 +22,24 @@
 5. An edit that keeps these rules is accepted, and does what I asked and nothing else.
 6. The worst airmass that I'm shown is the worst of the whole exposure.
 7. I never get a target that I didn't name.
+
+## Other rules
+- Airmass is the secant of the zenith angle, with no refraction, so it errs on the high side. It's
+  printed rounded down to three decimals. An airmass equal to the limit is too high.
+- Catalog positions are precessed to the night, and are otherwise fixed, so planets can't be planned.
+  Nothing is allowed for the Moon, slewing or changing filters.
+- A night is the longest dark stretch from its date's mean solar noon to the next. A polar night is
+  cut at those noons. If there's no darkness, the editor doesn't start.
+- "Tonight" is the night that's under way, until its morning twilight. Even then, the sequence starts
+  at dusk.
+- Dates are from 1900 to 2199, since the formulas are fitted to the centuries around 2000.
+- Times are by the site's clocks, and name their zone on a night when the clocks change.
+- A command needs a target's whole name. Case and spaces only count where they tell two names apart.
+  A partial name is refused with suggestions, so that M3 is never taken for M31.
+- A filter has to be one of the site's, in the same case, since r and R are different filters.
+- A catalog with a repeated name or a bad row is refused whole. A plain number isn't a position, since
+  it could be in hours or degrees. Other columns are ignored.
+- Tab and `find` give the 20 best matches.
+- Blank lines and lines that begin with # are skipped. Each line of a paste is a command of its own.
+- Refusals go to standard output with the other replies, and later lines still run.
+- Ctrl-C drops the line that's being typed. History lasts for one session.

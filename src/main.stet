@@ -45,7 +45,7 @@ fn open(options: Options) -> Editor {
   }
 
   sequence = Sequence(dark, observatory.readout_seconds, []) catch _ {
-    panic("nothing always fits")
+    panic("an empty sequence fits any night")
   }
 
   Editor(observatory, targets, sequence)
