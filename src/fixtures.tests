@@ -7,6 +7,13 @@ import ./site
 pub const site_json: Str = embed "../example/site.json"
 pub const catalog_csv: Str = embed "../example/catalog.csv"
 
+// No setting here is the example's or a default, so a test can tell that each one was used.
+pub const siding_spring_json = `
+  {"name": "Siding Spring", "latitude": -31.2733, "longitude": 149.0617,
+  "time_zone": "Australia/Sydney", "filters": ["g", "r"], "readout_seconds": 7,
+  "airmass_limit": 1.5, "twilight_degrees": 12}
+  `
+
 pub fn kitt_peak() -> site.Site { site.parse(site_json) }
 pub fn targets() -> catalog.Catalog { catalog.parse(catalog_csv) }
 

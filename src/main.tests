@@ -1,7 +1,7 @@
 // These tests run the real main on a simulated machine.
 import extra/tui
 import server/scenarios { CommandResult, HostProcess, becomes_true, run_command, start_command }
-import ./fixtures { catalog_csv, site_json }
+import ./fixtures { catalog_csv, siding_spring_json, site_json }
 
 const january = "site.json catalog.csv --date 2027-01-07"
 const heading = "Kitt Peak, night of 2027-01-07: dusk 19:04:32, morning twilight 06:01:10\n"
@@ -33,6 +33,39 @@ test "a refused line doesn't stop the others, and sets the exit code" with scena
     expect result.exit_code == 1
     expect result.stdout.contains("Refused: there's no command") and not result.stdout.has('\u{1b}')
     expect result.stdout.contains("19:04:32  19:05:32  M31")
+  })
+}
+
+// The formulas in test/reference.py give these airmasses too, and these times to within 2 s.
+test "each of the site's settings reaches the night, the exposures and find" with scenarios {
+  at_kitt_peak(() => {
+    scenarios.write_file("site.json", siding_spring_json)
+    input = """
+      add M42 g 3 60
+      add M42 r 1 6h
+      add M42 r 1 6h under 2.1
+      add M42 V 1 60
+      find m42
+      """
+    expect run_command(january, input: input) == CommandResult {
+      exit_code: 1,
+      stdout: """
+        Siding Spring, night of 2027-01-07: dusk 21:13:23, morning twilight 05:06:45
+        The sequence is empty.
+        #  Start     End       Target  Filter  Count  Length  Airmass  Limit
+        1  21:13:23  21:16:37  M42     g           3     60s    1.340  1.500
+        7h 50m 08s left before twilight.
+        Refused: M42, as number 2, would be at airmass 1.500 at 02:26:11. It has to stay under 1.500.
+        #  Start     End       Target  Filter  Count  Length  Airmass  Limit
+        1  21:13:23  21:16:37  M42     g           3     60s    1.340  1.500
+        2  21:16:44  03:16:44  M42     r           1  21600s    1.911  2.100
+        1h 50m 01s left before twilight.
+        Refused: 'V' isn't one of the filters: g r
+        Target  Under airmass 1.500
+        M42     21:13:23 to 02:26:10
+
+        """,
+    }
   })
 }
 

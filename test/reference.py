@@ -9,19 +9,20 @@ import os
 import random
 import re
 import subprocess
+from collections import namedtuple
 from datetime import datetime, timezone
 from math import asin, atan2, cos, degrees, inf, radians, sin, tan, tau
 
-GAP = 15
 SINE_TOLERANCE = 5e-5  # 10 arcseconds of altitude
 SUN_TOLERANCE = 0.02  # degrees
+Site = namedtuple("Site", "place gap limit twilight")
 NIGHTS = [
-    (31.9583, -111.5967, "2027-01-07"),
-    (-31.2733, 149.0617, "2027-07-01"),
-    (0.0, 180.0, "2028-02-29"),
-    (69.65, 18.96, "2026-12-21"),
-    (-89.9, 0.0, "2027-06-21"),
-    (51.5, 0.0, "2049-10-30"),
+    (Site((31.9583, -111.5967), 15, 2, 18), "2027-01-07"),
+    (Site((-31.2733, 149.0617), 0, 1.8, 12), "2027-07-01"),
+    (Site((0.0, 180.0), 45, 2.5, 0), "2028-02-29"),
+    (Site((69.65, 18.96), 7, 1.4, 15.5), "2026-12-21"),
+    (Site((-89.9, 0.0), 120, 1.25, 18), "2027-06-21"),
+    (Site((51.5, 0.0), 1, 4, 6), "2049-10-30"),
 ]
 
 
@@ -62,11 +63,13 @@ def next_time(text, after):
     return after + (hours * 3600 + minutes * 60 + seconds - after) % 86_400
 
 
-def write_site(rng, place):
+def write_site(rng, site):
     """Writes the two files, and returns each star's J2000 position."""
+    place = site.place
     with open("site.json", "w") as file:
         json.dump(dict(name="Test", latitude=place[0], longitude=place[1], time_zone="UTC",
-                       filters=["V"], readout_seconds=GAP, airmass_limit=2), file)
+                       filters=["V"], readout_seconds=site.gap, airmass_limit=site.limit,
+                       twilight_degrees=site.twilight), file)
     stars = {}
     with open("catalog.csv", "w") as file:
         file.write("name,ra,dec\n")
@@ -79,15 +82,17 @@ def write_site(rng, place):
     return stars
 
 
-def random_edit(rng, plan, stars):
+def random_edit(rng, site, plan, stars):
     """Returns a command, and the plan that it asks for."""
     kind = rng.choice(["insert", "insert", "insert", "move", "delete"]) if plan else "insert"
     wanted = list(plan)
     if kind == "insert":
         at = rng.randint(0, len(plan))
-        new = rng.choice(list(stars)), rng.randint(1, 4), rng.randint(1, 2400), rng.choice([1.5, 2, 3])
-        wanted.insert(at, new)
-        return "insert {} {} V {} {} under {}".format(at + 1, *new), wanted
+        name, count, length = rng.choice(list(stars)), rng.randint(1, 4), rng.randint(1, 2400)
+        limit = rng.choice([None, 1.5, 2, 3])
+        wanted.insert(at, (name, count, length, limit or site.limit))
+        under = f" under {limit}" if limit else ""
+        return f"insert {at + 1} {name} V {count} {length}{under}", wanted
     at, to = rng.randrange(len(plan)), rng.randrange(len(plan))
     taken = wanted.pop(at)
     if kind == "delete":
@@ -96,14 +101,14 @@ def random_edit(rng, plan, stars):
     return f"move {at + 1} {to + 1}", wanted
 
 
-def lay_out(plan, place, stars, dusk):
+def lay_out(plan, site, stars, dusk):
     """Yields each exposure's start, its end and the sine of its lowest altitude."""
     start = dusk
     for name, count, length, _ in plan:
-        end = start + count * length + (count - 1) * GAP
+        end = start + count * length + (count - 1) * site.gap
         times = [*range(start, end, 60), end]
-        yield start, end, min(sine_of_altitude(place, *stars[name], time) for time in times)
-        start = end + GAP
+        yield start, end, min(sine_of_altitude(site.place, *stars[name], time) for time in times)
+        start = end + site.gap
 
 
 def ask(editor, command):
@@ -115,8 +120,9 @@ def ask(editor, command):
     return lines
 
 
-def check_night(rng, place, date):
-    stars = write_site(rng, place)
+def check_night(rng, site, date):
+    place = site.place
+    stars = write_site(rng, site)
     editor = subprocess.Popen(
         [os.environ["PROGRAM"], "site.json", "catalog.csv", "--date", date],
         stdin=subprocess.PIPE, stdout=subprocess.PIPE, text=True)
@@ -129,15 +135,15 @@ def check_night(rng, place, date):
     dawn = next_time(dawn_text, dusk + 1)
     for edge in dusk, dawn:
         altitude = sun_altitude(place, edge)
-        is_polar_noon = (edge - noon) % 86_400 == 0 and altitude < -18
-        assert abs(altitude + 18) < SUN_TOLERANCE or is_polar_noon, (heading, altitude)
-    assert sun_altitude(place, (dusk + dawn) / 2) < -18, heading
+        is_polar_noon = (edge - noon) % 86_400 == 0 and altitude < -site.twilight
+        assert abs(altitude + site.twilight) < SUN_TOLERANCE or is_polar_noon, (heading, altitude)
+    assert sun_altitude(place, (dusk + dawn) / 2) < -site.twilight, heading
 
     stars = {name: precessed(*position, dusk) for name, position in stars.items()}
     plan, accepted = [], 0
     for _ in range(400):
-        command, wanted = random_edit(rng, plan, stars)
-        slots = list(lay_out(wanted, place, stars, dusk))
+        command, wanted = random_edit(rng, site, plan, stars)
+        slots = list(lay_out(wanted, site, stars, dusk))
         margin = min((sine - 1 / it[3] for it, (_, _, sine) in zip(wanted, slots)), default=inf)
         is_in_time = all(end < dawn for _, end, _ in slots)
         lines = ask(editor, command)
@@ -160,5 +166,5 @@ def check_night(rng, place, date):
     print(heading.strip(), f"({accepted} edits accepted)")
 
 
-for latitude, longitude, date in NIGHTS:
-    check_night(random.Random(date), (latitude, longitude), date)
+for site, date in NIGHTS:
+    check_night(random.Random(date), site, date)
