@@ -1,4 +1,5 @@
 // These tests run the real main on a simulated machine.
+import time
 import extra/tui
 import server/scenarios { CommandResult, HostProcess, becomes_true, run_command, start_command }
 import ./fixtures { catalog_csv, siding_spring_json, site_json }
@@ -66,6 +67,39 @@ test "each of the site's settings reaches the night, the exposures and find" wit
 
         """,
     }
+  })
+}
+
+// Returns the date of the night that's planned without --date, when the computer's clock says
+// `now`.
+fn planned_at(now: Str) -> Text {
+  scenarios.move_clock((time.parse(now) else panic("that's a time")) - Clock.now())
+  (_, rest) = run_command("site.json catalog.csv").stdout.cut_text("night of ")
+  (rest else "").cut(':').0
+}
+
+test "without a date, a night is planned until its morning twilight" with scenarios {
+  at_kitt_peak(() => {
+    expect planned_at("2027-01-07T12:00:00-07:00") == "2027-01-07"
+    expect planned_at("2027-01-07T23:59:00-07:00") == "2027-01-07"
+    expect planned_at("2027-01-08T06:01:00-07:00") == "2027-01-07"
+    expect planned_at("2027-01-08T06:01:20-07:00") == "2027-01-08"
+  })
+}
+
+test "tonight goes by the site's own clocks and twilight" with scenarios {
+  at_kitt_peak(() => {
+    // The Sun is 18° down until 04:30, and 12° down until 05:06.
+    scenarios.write_file("site.json", siding_spring_json)
+    expect planned_at("2027-01-08T05:06:00+11:00") == "2027-01-07"
+    expect planned_at("2027-01-08T05:07:00+11:00") == "2027-01-08"
+  })
+}
+
+test "a clock that's far out asks for a date" with scenarios {
+  at_kitt_peak(() => {
+    scenarios.move_clock(24h * 365 * 200)
+    expect_no_start("site.json catalog.csv", "the computer's clock is wrong, so give a --date")
   })
 }
 
