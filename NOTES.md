@@ -30,8 +30,8 @@
   Nothing is allowed for the Moon, slewing or changing filters.
 - A night is the longest dark stretch from its date's mean solar noon to the next. A polar night is
   cut at those noons. If there's no darkness, the editor doesn't start.
-- "Tonight" is the night that's under way, until its morning twilight. Even then, the sequence starts
-  at dusk.
+- "Tonight" is the night that's under way until its morning twilight, and then the next one, whatever
+  time zone the site keeps. Even in the middle of a night, the sequence starts at dusk.
 - Dates are from 1900 to 2199, since the formulas are fitted to the centuries around 2000.
 - Times are by the site's clocks, and name their zone on a night when the clocks change.
 - A command needs a target's whole name. Case and spaces only count where they tell two names apart.

@@ -51,14 +51,19 @@ pub fn find(place: sky.Place, twilight: Depression, clocks: zone.Zone, evening: 
   longest
 }
 
-// Returns the date of the night that's under way, or else today's. It's none if the computer's
-// clock is outside an Evening's years.
+// Returns the date of the night that's under way, or else of the coming one. It's none if the
+// computer's clock is outside an Evening's years.
 pub fn tonight(place: sky.Place, twilight: Depression, clocks: zone.Zone, now: Moment) -> Evening? {
-  today = clocks.to_local(now).date
+  today = try Evening.of(clocks.to_local(now).date)
   yesterday = try Evening.of(try today.plus_days(-1))
   if find(place, twilight, clocks, yesterday) is some(last) and now < last.moment(last.dawn) {
     return yesterday
   }
 
-  Evening.of(today)
+  // Where the clocks are far behind the Sun, as UTC is in Australia, a night ends on its own date.
+  if find(place, twilight, clocks, today) is some(next) and now >= next.moment(next.dawn) {
+    return Evening.of(try today.plus_days(1))
+  }
+
+  today
 }

@@ -60,3 +60,24 @@ test "tonight is yesterday's night until its dawn" {
   moment = time.parse(now) else panic("that's a time")
   expect tonight(kitt_peak, 18.0, clocks("America/Phoenix"), moment) == date(expected)
 }
+
+test "where the clocks keep UTC, tonight moves on at dawn, and not at their midnight" {
+  // This night is from 10:49 to 17:30, all on its own date.
+  siding_spring = sky.Place { latitude: -31.2733, longitude: 149.0617 }
+  (now, expected) = each(
+    ("2027-01-07T17:25:00Z", "2027-01-07"),
+    ("2027-01-07T17:35:00Z", "2027-01-08"),
+    ("2027-01-08T00:05:00Z", "2027-01-08"),
+  )
+  moment = time.parse(now) else panic("that's a time")
+  expect tonight(siding_spring, 18.0, clocks("UTC"), moment) == date(expected)
+}
+
+test "whatever the clocks, tonight is a night until the second that it ends, and then the next" {
+  place = sky.Place { latitude: 20.0, longitude: each(-180.0, -70.0, 60.0, 149.0) }
+  local = clocks(each("UTC", "Pacific/Kiritimati", "Pacific/Honolulu"))
+  night = find(place, 18.0, local, date("2027-12-31")) else panic("it gets dark in the tropics")
+  expect tonight(place, 18.0, local, night.dusk) == date("2027-12-31")
+  expect tonight(place, 18.0, local, night.moment(night.dawn - 1)) == date("2027-12-31")
+  expect tonight(place, 18.0, local, night.moment(night.dawn)) == date("2028-01-01")
+}
