@@ -34,8 +34,9 @@
   time zone the site keeps. Even in the middle of a night, the sequence starts at dusk.
 - Dates are from 1900 to 2199, since the formulas are fitted to the centuries around 2000.
 - Times are by the site's clocks, and name their zone on a night when the clocks change.
-- A command needs a target's whole name. Case and spaces only count where they tell two names apart.
-  A partial name is refused with suggestions, so that M3 is never taken for M31.
+- A command needs a target's whole name. Case and spaces don't count, but where two names differ only
+  in those, each has to be typed exactly. A partial name is refused with suggestions, so that M3 is
+  never taken for M31.
 - A filter has to be one of the site's, in the same case, since r and R are different filters.
 - A catalog with a repeated name or a bad row is refused whole. A plain number isn't a position, since
   it could be in hours or degrees. Other columns are ignored.

@@ -9,6 +9,14 @@ import ./sky
 pub type Catalog { targets: List<Target>, names: List<Text>, keys: List<Text> }
   claim @names.size == @targets.size and @keys.size == @targets.size
   claim every i, target in @targets { @names[i] == target.name and @keys[i] == key(target.name) }
+  // A target's exact name never finds another one.
+  claim has_distinct_names(@targets)
+
+spec fn has_distinct_names(targets: [Target]) -> Bool {
+  every i in 0..targets.size {
+    every j in 0..i { targets[j].name != targets[i].name }
+  }
+}
 
 pub table Problem | message: LogLine {
   bad_name        | "a name can't be blank or have control characters"
@@ -77,6 +85,9 @@ pub fn parse(text: Str) -> Catalog {
   var targets = List<Target>(), seen = Set<Text>()
   var reader = csv.named_reader(text, ',')
   while reader.next() {
+    invariant has_distinct_names(targets)
+    invariant every listed in targets { seen.has(listed.name) }
+
     target = reader.decode<Row>().target(reader.line)
     if not seen.add(target.name) { fail BadRow { line: reader.line, problem: :repeated_name } }
     targets.push(target)
@@ -91,8 +102,21 @@ pub fn parse(text: Str) -> Catalog {
 // as in mu Cep and MU Cep. A partial name isn't enough, or M3 could be taken for M31.
 pub fn Catalog.lookup(self, name: Str) -> Target? {
   claim if result is some(target) { key(target.name) == key(name) }
+  claim if result is some(target) {
+    any listed in @targets { identical(target, listed) }
+  }
+
   claim if @targets.any(target => target.name == name) {
     result is some(target) and target.name == name
+  } else {
+    (result is not none) == (@targets.count(target => key(target.name) == key(name)) == 1)
+  }
+
+  // It never guesses: any other target that could have been meant is ruled out by an exact name.
+  claim if result is some(target) and target.name != name {
+    every other in @targets {
+      if key(other.name) == key(name) { identical(other, target) }
+    }
   }
 
   if @names.find_where(other => other == name) is some(exact) { return @targets[exact] }

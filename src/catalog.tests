@@ -64,3 +64,48 @@ test "a search ranks partial and abbreviated names" {
   expect catalog.found("n 7331") == ["NGC 7331"]
   expect catalog.found("vega").is_empty()
 }
+
+// `plain` is the piece without its case or spaces.
+table Piece | text: Str | plain: Str {
+  lower     | "m"       | "m"
+  upper     | "M"       | "m"
+  spaced    | "M 3"     | "m3"
+  joined    | "M3"      | "m3"
+  digit     | "1"       | "1"
+  signed    | "+1"      | "+1"
+  accented  | "É"       | "é"
+  unmarked  | "e"       | "e"
+}
+
+type Spelling = List<Piece> where 1 <= it.size <= 2
+
+fn written(spelling: Spelling) -> Text { spelling.map(piece => piece.text).join("") }
+fn plain(spelling: Spelling) -> Text { spelling.map(piece => piece.plain).join("") }
+
+// The claims of `lookup` share `key` with its code, so this is what checks `key`.
+test "only case and spaces are ignored in a name" {
+  var spellings = List<Spelling>()
+  for first in Piece.all {
+    spellings.push([first])
+    for second in Piece.all { spellings.push([first, second]) }
+  }
+
+  for listed in spellings {
+    catalog = named([written(listed)])
+    for typed in spellings {
+      expect (catalog.lookup(written(typed)) is not none) == (plain(typed) == plain(listed))
+    }
+  }
+}
+
+test "long names that differ only at the end aren't confused" {
+  catalog = named(["2MASS J05351646-0523230"])
+  expect catalog.lookup("2mass j05351646-0523230") is not none
+  expect catalog.lookup(each("2MASS J05351646-0523231", "2MASS J05351646+0523230")) is none
+}
+
+test "names that differ only in spaces have to be typed exactly" {
+  catalog = named(["Sh2 11", "Sh 211"])
+  expect catalog.lookup("Sh2 11")?.name == "Sh2 11" and catalog.lookup("Sh 211")?.name == "Sh 211"
+  expect catalog.lookup(each("Sh211", "sh2 11")) is none
+}
