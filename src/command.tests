@@ -43,3 +43,17 @@ test "any exposure reads back as it was typed" (
   expect parse("add Down under 2 Ha {count} {length} under {limit}")
     == :add(Request { target: "Down under 2", filter: "Ha", count, length, limit })
 }
+
+type Number = Int where 1 <= it <= 86_400
+
+// The claims of `Editor.run` start from what `parse` returns, so they'd miss a slip here.
+test "any exposure's number is read as the index before it" (first: Number, second: Number) {
+  expect parse("move {first} {second}") == :move(first - 1, second - 1)
+  expect parse("delete {first}") == :delete(first - 1)
+  expect parse("insert {first} {second} Cyg V 3 5") == :insert(first - 1, wish("{second} Cyg", 5))
+}
+
+test "any length can be typed in hours, minutes and seconds" (length: Length) {
+  typed = "{length / 3600}h{length / 60 % 60}m{length % 60}s"
+  expect parse("add M31 V 3 {typed}") == :add(wish("M31", length))
+}

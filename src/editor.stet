@@ -1,9 +1,9 @@
 // Carries out the observer's commands on one night's sequence.
 import unicode
 import ./catalog { Catalog }
-import ./command { Request, Verb }
+import ./command { Command, Request, Verb }
 import ./report { Report }
-import ./sequence { Edit, Exposure, Sequence }
+import ./sequence { Edit, Exposure, Sequence, edited }
 import ./site { Site }
 
 const max_suggestions = 3
@@ -40,7 +40,25 @@ fn Editor.unknown_target(self, name: Str) -> Refused {
   Refused { reason: "the catalog has no '{name}'.{hint}" }
 }
 
+// The exposure that was asked for, or none if the site has no such target or filter.
+spec fn Editor.requested(self, request: Request) -> Exposure? {
+  Request { target, filter, count, length, limit } = request
+  if not @site.filters.any(known => known == filter) { return none }
+  Exposure {
+    target: try @catalog.lookup(target),
+    filter,
+    count,
+    length,
+    limit: limit else @site.airmass_limit,
+  }
+}
+
 fn Editor.exposure(self, request: Request) -> Exposure {
+  claim succeeds == (@requested(request) is not none)
+  claim if succeeds {
+    @requested(request) is some(exposure) and identical(result, exposure)
+  }
+
   if not @site.filters.any(filter => filter == request.filter) {
     fail Refused {
       reason: "'{request.filter}' isn't one of the filters: {@site.filters.join(" ")}",
@@ -71,9 +89,41 @@ fn Editor.export(self) -> Text {
   (["# {@report.heading(@site.name)}"] + lines).join("\n")
 }
 
+spec fn only_reads(wanted: Command) -> Bool { wanted is :show | :export | :find(_) | :help | :quit }
+
+// The edit that was typed. It's none if the command isn't one, or names an unknown target or
+// filter.
+spec fn Editor.typed_edit(self, wanted: Command) -> Edit? {
+  match wanted {
+    :add(request) => :insert(@sequence.slots.size, try @requested(request))
+    :insert(at, request) => :insert(at, try @requested(request))
+    :move(from, to) => :move(from, to)
+    :delete(at) => :delete(at)
+    :show | :export | :find(_) | :help | :quit => none
+  }
+}
+
 // Runs one typed line, or fails with Refused.
 pub fn Editor.run(edit self, line: Str) -> Reply {
   claim if fails { identical(self, old self) }
+  claim identical(self, Editor { ..old self, sequence: @sequence })
+  claim identical(@sequence.night, old @sequence.night) and @sequence.gap == old @sequence.gap
+  claim if command.parse(line) fails _ { fails }
+  claim if command.parse(line) returns none { succeeds and identical(self, old self) }
+  claim if command.parse(line) returns some(wanted) {
+    if only_reads(wanted) {
+      succeeds and identical(self, old self)
+    } else if (old self).typed_edit(wanted) is some(change) and (old @sequence).allows(change) {
+      succeeds and identical(@sequence.exposures(), edited(old @sequence.exposures(), change))
+    } else {
+      fails
+    }
+  }
+
+  // The table that answers an edit is of the sequence as it now is.
+  claim if command.parse(line) returns some(wanted) {
+    if succeeds and not only_reads(wanted) { result == :text(@report.listing(@sequence)) }
+  }
 
   parsed = command.parse(line) catch mistake { fail Refused { reason: mistake.message() } }
   wanted = parsed else return :nothing

@@ -32,6 +32,9 @@ test "each kind of refusal is explained, and changes nothing" {
     ("add Sirius V 1 60", "the catalog has no 'Sirius'."),
     ("add M31 v 1 60", "'v' isn't one of the filters: U B V R I Ha"),
     ("add M31 V 0 60", "'0' isn't a count from 1 to 86400."),
+    ("add M31 V 1 1.5s", "'1.5s' isn't a length in whole seconds up to a day, such as 90 or 5m."),
+    ("add M31 V 1 60 under 1", "'1' isn't an airmass above 1, with up to three decimals."),
+    ("delete 0", "'0' isn't an exposure's number."),
     ("move 1", "expected move N M"),
     ("insert 3 M31 V 1 60", "the sequence has no number 3."),
     ("insert 1 M31 V 1 1h", "NGC 7331, as number 2, would be at airmass 2.000"),
@@ -39,6 +42,16 @@ test "each kind of refusal is explained, and changes nothing" {
     expect editor.reply(line).starts_with(reason)
     expect editor.overview() == before
   }
+}
+
+test "show prints the night and the sequence as it is now" {
+  var editor = editor_after(["add M31 V 1 60", "add NGC 7331 V 3 10m", "delete 1"])
+  expect editor.reply("show") == """
+    Kitt Peak, night of 2027-01-07: dusk 19:04:32, morning twilight 06:01:10
+    #  Start     End       Target    Filter  Count  Length  Airmass  Limit
+    1  19:04:32  19:35:12  NGC 7331  V           3    600s    1.427  2.000
+    10h 25m 58s left before twilight.
+    """
 }
 
 test "help lists every command, and the site's filters" {

@@ -107,7 +107,7 @@ spec fn is_in_range(change: Edit, size: Int) -> Bool {
   }
 }
 
-spec fn edited(exposures: [Exposure], change: Edit) -> [Exposure] {
+pub spec fn edited(exposures: [Exposure], change: Edit) -> [Exposure] {
   if not is_in_range(change, exposures.size) { return exposures }
   match change {
     :insert(at, exposure) => exposures[..at] + [exposure] + exposures[at..]
@@ -141,11 +141,14 @@ fn rearrange(edit exposures: List<Exposure>, change: Edit) {
   }
 }
 
+// Whether the edit's positions exist, and its result keeps the rules.
+pub spec fn Sequence.allows(self, change: Edit) -> Bool {
+  is_in_range(change, @slots.size) and fits(edited(@exposures(), change), @night, @gap)
+}
+
 // Even a deletion can be refused, since it pulls later exposures to before their targets rise.
 pub fn Sequence.apply(edit self, change: Edit) {
-  claim succeeds
-    == (is_in_range(change, old @slots.size)
-      and fits(edited(old @exposures(), change), old @night, old @gap))
+  claim succeeds == (old self).allows(change)
   claim if succeeds { identical(@exposures(), edited(old @exposures(), change)) }
   claim if fails { identical(self, old self) }
   claim identical(@night, old @night) and @gap == old @gap
