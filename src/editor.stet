@@ -5,6 +5,7 @@ import ./command { Command, Request, Verb }
 import ./report { Report }
 import ./sequence { Edit, Exposure, Sequence, edited }
 import ./site { Site }
+import ./sky
 
 const max_suggestions = 3
 const max_found = 20
@@ -15,11 +16,24 @@ pub type Editor {
   pub readonly sequence: Sequence,
   report: Report,
 }
+  claim is_for_site(@sequence, @site)
+  // Times are printed for the night that was planned.
+  claim identical(@report.night, @sequence.night)
+
+// Whether the sequence was laid out by this site's place, twilight and readout gap.
+pub spec fn is_for_site(sequence: Sequence, site: Site) -> Bool {
+  identical(sequence.night.place.latitude, site.latitude)
+    and identical(sequence.night.place.longitude, site.longitude)
+    and sequence.night.is_dark(site.twilight_degrees)
+    and sequence.gap == site.readout_seconds
+}
 
 pub type Reply = text(Text) | nothing | quit
 pub data Refused { reason: Text }
 
 pub fn Editor.new(take site: Site, take catalog: Catalog, take sequence: Sequence) -> Editor {
+  proved require is_for_site(sequence, site)
+
   report = Report(sequence.night, site.clocks())
   Editor { site, catalog, sequence, report }
 }
@@ -141,4 +155,15 @@ pub fn Editor.run(edit self, line: Str) -> Reply {
 
   @sequence.apply(change) catch refusal { fail Refused { reason: @report.refusal(refusal) } }
   :text(@report.listing(@sequence))
+}
+
+// The shutter is never open in the site's twilight, whichever exposure and second it is.
+pub proof fn never_in_twilight(editor: Editor, index: Size, second: Size) {
+  require index < editor.sequence.slots.size
+  require editor.sequence.slots[index].start <= second <= editor.sequence.slots[index].end
+  claim sky.is_sun_below(
+    editor.site.place(),
+    editor.sequence.night.moment(second),
+    editor.site.twilight_degrees,
+  )
 }

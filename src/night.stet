@@ -22,6 +22,43 @@ pub fn Night.track(self, j2000: sky.Position) -> sky.Track {
   sky.Track(@place, sky.precessed(j2000, @dusk), @dusk)
 }
 
+spec fn is_dark_at(place: sky.Place, twilight: Depression, start: Moment, second: Second) -> Bool {
+  opaque
+  sky.is_sun_below(place, start + Duration.from_seconds(second), twilight)
+}
+
+// Whether the Sun is past the twilight angle at every second from dusk until `dawn`.
+pub spec fn Night.is_dark(self, twilight: Depression) -> Bool {
+  every second in 0..@dawn { is_dark_at(@place, twilight, @dusk, second) }
+}
+
+// Whether each unbroken darkness from `start` until second `end` lasts at most `length` seconds.
+spec fn no_darkness_is_longer(
+  length: Second,
+  place: sky.Place,
+  twilight: Depression,
+  start: Moment,
+  end: Second,
+) -> Bool {
+  every last in length..end {
+    any second in last - length..=last { not is_dark_at(place, twilight, start, second) }
+  }
+}
+
+proof fn counted_from_dusk(night: Night, twilight: Depression, start: Moment, lead: Second) {
+  require night.dusk == start + Duration.from_seconds(lead), lead + night.dawn <= day_seconds
+  require every second in lead..lead + night.dawn {
+    is_dark_at(night.place, twilight, start, second)
+  }
+
+  claim night.is_dark(twilight)
+
+  prove every second in 0..night.dawn { is_dark_at(night.place, twilight, night.dusk, second) } by {
+    prove night.dusk + Duration.from_seconds(second) == start + Duration.from_seconds(lead + second)
+    prove is_dark_at(night.place, twilight, start, lead + second)
+  }
+}
+
 // The first noon by the mean Sun after the date begins. Clocks can be a day away from the Sun, as
 // in Kiritimati, so the longitude alone doesn't say which noon that is.
 fn noon(place: sky.Place, clocks: zone.Zone, date: time.Date) -> Moment {
@@ -34,9 +71,30 @@ fn noon(place: sky.Place, clocks: zone.Zone, date: time.Date) -> Moment {
 // Returns the longest stretch of darkness from this date's noon to the next, or none if it never
 // gets dark. Only near a pole can there be two.
 pub fn find(place: sky.Place, twilight: Depression, clocks: zone.Zone, evening: Evening) -> Night? {
+  claim if result is some(night) {
+    night.evening == evening and identical(night.place, place) and night.is_dark(twilight)
+  }
+
+  claim no_darkness_is_longer(
+    result?.dawn else 0,
+    place,
+    twilight,
+    noon(place, clocks, evening),
+    day_seconds,
+  )
+
   start = noon(place, clocks, evening)
   var longest: Night? = none, dark_since = 0
   for second in 0..day_seconds {
+    invariant 0 <= dark_since <= second and second - dark_since <= (longest?.dawn else 0)
+    invariant dark_since == 0 or not is_dark_at(place, twilight, start, dark_since - 1)
+    invariant every earlier in dark_since..second { is_dark_at(place, twilight, start, earlier) }
+    invariant if longest is some(night) {
+      night.evening == evening and identical(night.place, place) and night.is_dark(twilight)
+    }
+
+    invariant no_darkness_is_longer(longest?.dawn else 0, place, twilight, start, second)
+
     if not sky.is_sun_below(place, start + Duration.from_seconds(second), twilight) {
       dark_since = second + 1
       continue
@@ -44,7 +102,9 @@ pub fn find(place: sky.Place, twilight: Depression, clocks: zone.Zone, evening: 
 
     dawn = second + 1 - dark_since
     if dawn > (longest?.dawn else 0) {
-      longest = Night { evening, place, dusk: start + Duration.from_seconds(dark_since), dawn }
+      night = Night { evening, place, dusk: start + Duration.from_seconds(dark_since), dawn }
+      proof counted_from_dusk(night, twilight, start, dark_since)
+      longest = night
     }
   }
 

@@ -5,7 +5,7 @@ import ./airmass
 import ./night { Night }
 import ./sequence { Exposure, Refusal, Sequence, Target }
 
-pub type Report { night: Night, clocks: zone.Zone }
+pub type Report { pub readonly night: Night, clocks: zone.Zone }
 
 pub fn Report.new(night: Night, take clocks: zone.Zone) -> Report { Report { night, clocks } }
 
