@@ -59,10 +59,33 @@ pub fn check(limit: Airmass, track: Track, first: Second, last: Second) -> Verdi
 
 pub data Window { first: Second, last: Second }
 
+spec fn Window.has(self, second: Int) -> Bool { @first <= second <= @last }
+
+// Whether the windows have just the seconds before `end` at which the target is under the limit.
+spec fn are_exact(found: [Window], limit: Airmass, track: Track, end: Second) -> Bool {
+  (every window in found {
+    window.first <= window.last < end and stays_under(limit, track, window.first, window.last)
+  })
+    and every second in 0..end {
+      if is_under(limit, track, second) {
+        any window in found { window.has(second) }
+      }
+    }
+}
+
+// Whether the windows are in order, and no two could be joined.
+spec fn are_apart(found: [Window]) -> Bool {
+  every i in 1..found.size { found[i - 1].last + 1 < found[i].first }
+}
+
 // Returns each stretch before `end` in which the target is under the limit.
 pub fn windows(limit: Airmass, track: Track, end: Second) -> List<Window> {
+  claim are_exact(result, limit, track, end) and are_apart(result)
+
   var found = List<Window>()
   for second in 0..end {
+    invariant are_exact(found, limit, track, second) and are_apart(found)
+
     if not (at(track, second) is some(airmass) and airmass < limit) { continue }
 
     if edit found.last() is some(open) and open.last == second - 1 {

@@ -51,3 +51,8 @@ test "a target's windows are the longest stretches that pass the check" {
   expect check(2.0, dipping, after.first, after.last) is :worst(_)
   expect check(2.0, dipping, after.first - 1, after.last) is :too_low(_)
 }
+
+test "a target that sets before it reaches a lax limit is refused as it sets" {
+  // From the equator it sets after a quarter of a sidereal day, or 21,541.02 s.
+  expect check(999_999.0, track(0.0, 0.0, 0.0), 21_000, 22_000) == :too_low(21_542)
+}
