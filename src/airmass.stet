@@ -12,11 +12,21 @@ const lowest_sine = 1e-6
 
 // Returns the secant of the zenith angle, or none if the target isn't above the horizon. It's
 // rounded down, so that it's under a limit just when the unrounded number is.
-pub fn at(track: Track, second: Int) -> Airmass? {
-  sine = track.sine_of_altitude(second)
+fn from_sine(sine: F64) -> Airmass? {
+  claim if sine <= 0.0 { result is none }
+  claim if result is some(airmass) { airmass >= 1 }
+  claim if lowest_sine <= sine <= 1.0 {
+    result is some(airmass) and F64(airmass.units) <= 1000.0 / sine < F64(airmass.units) + 1.0
+  }
+
   if sine < lowest_sine { return none }
-  Airmass.units((1000.0 / sine).floor().to_int() else panic("a track's sines are finite"))
+  thousandths = (1000.0 / sine).floor().to_int() else panic("a track's sines are finite")
+
+  // At the zenith, rounding can take a sine just past 1.
+  Airmass.units(max(thousandths, 1000))
 }
+
+pub fn at(track: Track, second: Int) -> Airmass? { from_sine(track.sine_of_altitude(second)) }
 
 pub spec fn is_under(limit: Airmass, track: Track, second: Second) -> Bool {
   at(track, second) is some(airmass) and airmass < limit

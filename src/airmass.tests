@@ -1,3 +1,5 @@
+import time
+
 // At this moment and longitude, a right ascension of 280.46° is on the meridian.
 fn track(latitude: sky.Latitude, hour_angle: F64, declination: F64) -> Track {
   Track(
@@ -55,4 +57,33 @@ test "a target's windows are the longest stretches that pass the check" {
 test "a target that sets before it reaches a lax limit is refused as it sets" {
   // From the equator it sets after a quarter of a sidereal day, or 21,541.02 s.
   expect check(999_999.0, track(0.0, 0.0, 0.0), 21_000, 22_000) == :too_low(21_542)
+}
+
+type Hours = F64 where 0.0 <= it < 24.0
+type Year = Int where 1900 <= it <= 2199
+
+// The proofs say nothing of a call of `at` that panics, which it would for a sine that's NaN.
+test "any catalog position has an airmass or has set, at any place and time" (
+  place: sky.Place,
+  hours: Hours,
+  declination: sky.Latitude,
+  year: Year,
+  second: Second,
+) {
+  evening = time.Date { year, month: 1, day: 1 }
+  dusk = Moment.epoch() + 8766h * (year - 1970)
+  dark = night.Night { evening, place, dusk, dawn: night.day_seconds }
+  followed = dark.track(sky.Position { right_ascension: hours * 15.0, declination })
+  expect followed.sine_of_altitude(second).abs() < 1.000_001
+  expect (at(followed, second) else 1.0) >= 1.0
+}
+
+test "a target at either pole has an airmass or has set" {
+  (latitude, declination) = (each(90.0, -90.0), each(90.0, -90.0))
+  expected: Airmass? = if latitude == declination { 1.0 } else { none }
+  expect at(track(latitude, 0.0, declination), 0) == expected
+}
+
+test "a target that's exactly overhead is at airmass 1, however its sine rounds" {
+  for degrees in -90..=90 { expect at(track(F64(degrees), 0.0, F64(degrees)), 0) == 1.0 }
 }
