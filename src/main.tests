@@ -37,6 +37,12 @@ test "a refused line doesn't stop the others, and sets the exit code" with scena
   })
 }
 
+test "quit doesn't hide an earlier refusal from a script" with scenarios {
+  at_kitt_peak(() => {
+    expect run_command(january, input: "delete 1\nquit\n").exit_code == 1
+  })
+}
+
 // The formulas in test/reference.py give these airmasses too, and these times to within 2 s.
 test "each of the site's settings reaches the night, the exposures and find" with scenarios {
   at_kitt_peak(() => {
@@ -156,6 +162,9 @@ test "at a terminal, Tab completes a target and Up recalls a command" with scena
     press(editor, "delete 1{control_c}", "^C")
     press(editor, "add M33 V 1 60\r", "3  19:07:12  19:08:12  M33")
     press(editor, "delete 9\r", "Refused")
+
+    // So does a refusal.
+    press(editor, "add M1 V 1 60\r", "4  19:08:32  19:09:32  M1")
     editor.type_text(control_d)
     expect editor.wait_for_exit(1s) == 0
   })
