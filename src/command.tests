@@ -19,7 +19,12 @@ test "a command with the wrong words is refused" {
   expect parse(each("add", "add M31 3 120", "add V 3 120 under 2")) fails Mistake.usage(:add)
   expect parse(each("insert", "insert 1")) fails Mistake.usage(:insert)
   expect parse(each("delete", "delete 1 2")) fails Mistake.usage(:delete)
-  expect parse("move 1") fails Mistake.usage(:move)
+  expect parse(each("move 1", "move 1 2 3")) fails Mistake.usage(:move)
+}
+
+test "a command that takes no words is refused with one" {
+  verb = each(Verb.show, :export, :help, :quit)
+  expect parse("{verb.name} 1") fails Mistake.usage(_)
 }
 
 test "a number that's out of range is refused" {

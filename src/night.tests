@@ -81,3 +81,10 @@ test "whatever the clocks, tonight is a night until the second that it ends, and
   expect tonight(place, 18.0, local, night.moment(night.dawn - 1)) == date("2027-12-31")
   expect tonight(place, 18.0, local, night.moment(night.dawn)) == date("2028-01-01")
 }
+
+test "dates are from 1900 to 2199" {
+  (text, is_allowed) =
+    each(("1899-12-31", false), ("1900-01-01", true), ("2199-12-31", true), ("2200-01-01", false))
+  day = time.Date.parse(text) else panic("that's a date")
+  expect (Evening.of(day) is not none) == is_allowed
+}

@@ -22,6 +22,18 @@ test "a bad setting is refused by name" {
   expect complaint("2.0", "1") == `"airmass_limit": must be above 1`
 }
 
+test "a name or a filter can't control the terminal, and a filter has to be typable" {
+  expect complaint("Kitt ", `\u001b[2J`) == `"name": can't have control characters`
+  expect complaint("Ha", each(`\u001b[2J`, "")) == `"filters[5]": must be one word`
+  expect complaint(`"U", "B", "V", "R", "I", "Ha"`, "") == `"filters": can't be empty`
+}
+
+test "twilight is from 0 to 18 degrees" {
+  expect complaint("\{", "\{\"twilight_degrees\": {each(0, 18)},") == "it was accepted"
+  expect complaint("\{", "\{\"twilight_degrees\": {each(-0.1, 18.1)},")
+    == `"twilight_degrees": must be from 0 to 18`
+}
+
 test "a misspelled setting isn't ignored" {
   expect complaint("\{", `{"twilight": 12,`).ends_with("Did you mean twilight_degrees?")
 }
