@@ -1,4 +1,4 @@
-import ./fixtures { targets }
+import ./fixtures { numbered, targets }
 
 // Returns the whole line that each candidate would make.
 fn completed(typed: Str) -> List<Text> {
@@ -15,6 +15,10 @@ test "a target completes from a partial or abbreviated name, best first" {
   expect completed("add m8") == ["add M81 ", "add M82 "]
   expect completed("insert  12 ori neb") == ["insert  12 Orion Nebula "]
   expect completed("show\nfind whirl") == ["show\nfind Whirlpool Galaxy "]
+}
+
+test "the 20 best matches are offered" {
+  expect complete(numbered(21), "add hd").candidates.size == 20
 }
 
 test "nothing is offered where no target belongs" {

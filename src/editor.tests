@@ -1,4 +1,4 @@
-import ./fixtures { kitt_peak, night_of, targets }
+import ./fixtures { kitt_peak, night_of, numbered, targets }
 
 fn editor_after(lines: [Str]) -> Editor {
   var editor = Editor(kitt_peak(), targets(), Sequence(night_of(kitt_peak()), 20, []))
@@ -29,6 +29,7 @@ test "each kind of refusal is explained, and changes nothing" {
   before = editor.overview()
   for (line, reason) in [
     ("add orion V 1 60", "the catalog has no 'orion'. Did you mean Orion Nebula?"),
+    ("add M8 V 1 60", "the catalog has no 'M8'. Did you mean M81 or M82?"),
     ("add Sirius V 1 60", "the catalog has no 'Sirius'."),
     ("add M31 v 1 60", "'v' isn't one of the filters: U B V R I Ha"),
     ("add M31 V 0 60", "'0' isn't a count from 1 to 86400."),
@@ -60,6 +61,12 @@ test "help lists every command, and the site's filters" {
   expect Verb.all.all(verb => help.contains(verb.usage())) and help.ends_with("U B V R I Ha")
 }
 
+test "help gives the site's own readout and limit" {
+  observatory = Site { ..kitt_peak(), readout_seconds: 7, airmass_limit: 1.5 }
+  var editor = Editor(observatory, targets(), Sequence(night_of(observatory), 7, []))
+  expect editor.reply("help").contains("takes 7s.\nThe usual airmass limit is 1.500.")
+}
+
 test "find says when each match is well placed" {
   var editor = editor_after([])
   expect editor.reply("find m31") == "Target  Under airmass 2.000\nM31     19:04:32 to 23:05:49"
@@ -68,6 +75,14 @@ test "find says when each match is well placed" {
 
   everything = editor.reply("find").lines()
   expect everything.size == 22 and everything[21].starts_with("There are more.")
+}
+
+test "find says that there are more only if it leaves some out" {
+  size = each(20, 21)
+  var editor = Editor(kitt_peak(), numbered(size), Sequence(night_of(kitt_peak()), 20, []))
+  lines = editor.reply("find hd").lines()
+  expect lines.count(line => line.starts_with("HD ")) == 20
+  expect lines.any(line => line.starts_with("There are more.")) == (size == 21)
 }
 
 test "exported commands make the same sequence again" {

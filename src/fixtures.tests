@@ -17,7 +17,15 @@ pub const siding_spring_json = `
 pub fn kitt_peak() -> site.Site { site.parse(site_json) }
 pub fn targets() -> catalog.Catalog { catalog.parse(catalog_csv) }
 
+// A catalog of HD 1, HD 2 and so on.
+pub fn numbered(size: Size) -> catalog.Catalog {
+  var text = "name,ra,dec\n"
+  for number in 1..=size { text.add("HD {number},01:00,+02:00\n") }
+  catalog.parse(text)
+}
+
 pub fn night_of(observatory: site.Site, date: Str = "2027-01-07") -> night.Night {
   evening = time.Date.parse(date) else panic("that's a date")
-  night.find(observatory.place(), 18.0, observatory.clocks(), evening) else panic("it gets dark")
+  night.find(observatory.place(), observatory.twilight_degrees, observatory.clocks(), evening)
+    else panic("it gets dark")
 }

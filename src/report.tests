@@ -43,3 +43,16 @@ test "times name their zone on a night when the clocks go back" {
     3h 55m 07s left before twilight.
     """
 }
+
+test "times name their zone on a night when the clocks go forward" {
+  denver = site.Site { ..kitt_peak(), time_zone: "America/Denver" }
+  heading = Report(night_of(denver, "2027-03-13"), denver.clocks()).heading("Here")
+  expect heading.contains(" MST, morning twilight ") and heading.ends_with(" MDT")
+}
+
+test "a target that dips beneath the pole is listed with both of its windows" {
+  // M81 sinks to 11° two hours after dusk. test/reference.py's formulas agree to within a second.
+  report = Report(night_of(kitt_peak(), "2027-10-07"), kitt_peak().clocks())
+  expect report.visibility([frames("M81", 1, 1).target], 5.0)
+    == "Target  Under airmass 5.000\nM81     19:24:44 to 20:16:07, 22:19:37 to 05:03:46"
+}
