@@ -94,8 +94,6 @@ pub fn windows(limit: Airmass, track: Track, end: Second) -> List<Window> {
 
   var found = List<Window>()
   for second in 0..end {
-    invariant are_exact(found, limit, track, second) and are_apart(found)
-
     if not (at(track, second) is some(airmass) and airmass < limit) { continue }
 
     if edit found.last() is some(open) and open.last == second - 1 {

@@ -54,7 +54,6 @@ proof fn counted_from_dusk(night: Night, twilight: Depression, start: Moment, le
   claim night.is_dark(twilight)
 
   prove every second in 0..night.dawn { is_dark_at(night.place, twilight, night.dusk, second) } by {
-    prove night.dusk + Duration.from_seconds(second) == start + Duration.from_seconds(lead + second)
     prove is_dark_at(night.place, twilight, start, lead + second)
   }
 }
@@ -86,9 +85,12 @@ pub fn find(place: sky.Place, twilight: Depression, clocks: zone.Zone, evening: 
   start = noon(place, clocks, evening)
   var longest: Night? = none, dark_since = 0
   for second in 0..day_seconds {
+    // The darkness that's under way began at `dark_since`.
     invariant 0 <= dark_since <= second and second - dark_since <= (longest?.dawn else 0)
     invariant dark_since == 0 or not is_dark_at(place, twilight, start, dark_since - 1)
     invariant every earlier in dark_since..second { is_dark_at(place, twilight, start, earlier) }
+
+    // `longest` is dark throughout, and the longest so far.
     invariant if longest is some(night) {
       night.evening == evening and identical(night.place, place) and night.is_dark(twilight)
     }
