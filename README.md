@@ -49,17 +49,36 @@ Copy the two files in example/.
 
 ## How sure it is
 
-**Proved,** for any sequence and edit, given the night's dusk and twilight and a target's airmass at
-each second:
-- The first exposure starts at dusk, and each later one exactly one readout gap after the one before
-  it ends. No two overlap.
+**Proved,** for any site, catalog, sequence and command:
+- The first exposure starts at dusk, and each later one exactly one of the site's readout gaps after
+  the one before it ends. No two overlap.
 - Each is under its limit at every whole second from its start to its end, and the worst airmass
-  that's kept for it is the highest of those.
-- The last one ends before morning twilight.
-- An insertion, move or deletion is accepted just when its positions exist and the result keeps
-  those rules. It then makes that change to the list of exposures, and no other.
-- A refused command leaves the sequence exactly as it was.
+  that's kept for it is the highest of those. Its limit is the one that was typed, or else the site's.
+- The last one ends before morning twilight. At every whole second of every exposure, the Sun is
+  further down than the site's `twilight_degrees`.
+- The search for a night finds the longest darkness in the 24 hours from its noon, if there's any.
+- An `add`, `insert`, `move` or `delete` is accepted just when its target, filter and positions exist,
+  and the result keeps those rules. It then makes that change to the list of exposures, and no other.
+- A refused command leaves the sequence exactly as it was. So do `show`, `export`, `find`, `help` and
+  a blank line, which are never refused once they've been read as such.
+- An exact name finds its own target in the catalog. Any other name finds a target just when it's the
+  same name as that one's and no other's, so the editor never picks one of two.
+- The stretches that are worked out for `find` are exactly the seconds of the night at which a target
+  is under the limit that they're given.
 
-**Only tested:** the astronomy that gives dusk, twilight and airmass, which is compared with
-textbook examples and with a separate calculation at six sites. So are reading the files and
-commands, finding and completing names, the prompt, and all that's printed.
+**Where the proofs stop:**
+- They take the altitude of the Sun and of a target from the astronomy, and say nothing of whether
+  that's right, or of the instants between two whole seconds. From an altitude's sine on, the airmass
+  is proved to be rounded down.
+- They start from a command and files that have already been read, and end before the printing.
+- They take from the code which spellings are the same name. That this ignores case and spaces and
+  nothing else, so that `ngc891` is NGC 891, is only tested.
+- They cover calls that return, and don't rule out a crash, which would lose the sequence. All that's
+  proved about airmass assumes that `airmass.at` returns. It checks on every call that the altitude is
+  a number, and panics if it isn't. That no catalog position causes this is only tested. The search for
+  a night has a like check of the site's longitude.
+
+**Only tested:** the astronomy, which is compared with textbook examples and with a separate
+calculation at six sites. So are reading the files and commands, which night is tonight and which noon
+a date's night follows, that `find` is given the site's limit, ranking and completing names, the
+prompt, the exit codes, and all that's printed.
