@@ -188,3 +188,15 @@ test "a dumb terminal gets plain lines" with scenarios {
     expect editor.wait_for_exit(1s) == 0
   })
 }
+
+// Keys are only raw while the prompt waits for a line. At any other time, and always at a dumb
+// terminal, Ctrl-C arrives as a signal.
+test "Ctrl-C keeps the sequence even when it arrives as a signal" with scenarios {
+  at_kitt_peak(() => {
+    editor = start_command("TERM={each("xterm", "dumb")} {january}", has_terminal: true)
+    press(editor, "add M31 V 1 60\r", "1  19:04:32  19:05:32  M31")
+    editor.signal(:int)
+    expect editor.wait_for_exit(10s) is none
+    press(editor, "add M33 V 1 60\r", "2  19:05:52  19:06:52  M33")
+  })
+}
