@@ -200,3 +200,32 @@ test "Ctrl-C keeps the sequence even when it arrives as a signal" with scenarios
     press(editor, "add M33 V 1 60\r", "2  19:05:52  19:06:52  M33")
   })
 }
+
+type Keystrokes = add | refused | find | control_c | interrupt
+
+test "at any terminal, the sequence lasts until the observer quits" with scenarios {
+  at_kitt_peak(() => {
+    (term, session) = (each("xterm", "dumb"), [each(Keystrokes.all), each(Keystrokes.all)])
+    editor = start_command("TERM={term} {january}", has_terminal: true)
+    press(editor, "add M31 V 1 60\r", "left before twilight")
+    for keys in session {
+      match keys {
+        :add => editor.type_text("add M31 V 1 60\r")
+        :refused => editor.type_text("delete 99\r")
+        :find => editor.type_text("find vega\r")
+        // A real terminal that isn't raw turns this key into the signal, but the fake one doesn't.
+        :control_c if term != "dumb" => editor.type_text("delete 1{control_c}")
+        :control_c | :interrupt => editor.signal(:int)
+      }
+
+      expect editor.wait_for_exit(6s) is none
+    }
+
+    press(editor, "add M33 V 1 60\r", "M33     V")
+    rows = screen(editor).lines()
+    last_row = rows.last_where(row => row.contains("M33     V")) else panic("it was shown")
+    expect last_row.starts_with("{session.count(keys => keys is :add) + 2}  ")
+    editor.type_text("quit\r")
+    expect editor.wait_for_exit(1s) is not none
+  })
+}
