@@ -43,4 +43,5 @@
 - Tab and `find` give the 20 best matches.
 - Blank lines and lines that begin with # are skipped. Each line of a paste is a command of its own.
 - Refusals go to standard output with the other replies, and later lines still run.
-- Ctrl-C drops the line that's being typed. History lasts for one session.
+- At a terminal, Ctrl-C drops the line that's being typed. It never ends the editor, or stops a
+  command or a paste that's already running. History lasts for one session.

@@ -3,6 +3,7 @@ import cli
 import io
 import printf
 import screen_io
+import sockets
 import system
 import terminal
 import extra/prompt
@@ -85,11 +86,7 @@ fn run_plain_lines(edit editor: Editor) -> u8 {
 fn run_prompt(edit editor: Editor) {
   var input = prompt.Input.new("> ", [])
   loop {
-    typed = terminal.prompt(screen => with screen_io.ScreenIo = screen {
-      input.read(complete: before => completion.complete(editor.catalog, before))
-    })
-
-    match typed {
+    match input.read(complete: before => completion.complete(editor.catalog, before)) {
       :text(text) => for line in text.lines() {
         if run_line(edit editor, line) is :quit { return }
       }
@@ -99,13 +96,25 @@ fn run_prompt(edit editor: Editor) {
   }
 }
 
+// Ctrl-C is a key while the prompt waits for a line. At other times it's a signal, which would end
+// the editor and lose the sequence.
+fn run_at_terminal(edit editor: Editor) -> u8 {
+  terminal.prompt(screen => with screen_io.ScreenIo = screen {
+    // This has to be the inner one, or `terminal.prompt` would get the signal first.
+    sockets.ignore_signals([:int], () => run_prompt(edit editor))
+  }) catch terminal.NoTerminal(_) {
+    return sockets.ignore_signals([:int], () => run_plain_lines(edit editor))
+  }
+
+  0
+}
+
 fn run_session(edit editor: Editor) -> u8 {
   Console.print(editor.overview())
   if not Terminal.is_terminal(:input) { return run_plain_lines(edit editor) }
 
   Console.print("Type help for the commands. Tab completes a target's name.")
-  run_prompt(edit editor) catch terminal.NoTerminal(_) { return run_plain_lines(edit editor) }
-  0
+  run_at_terminal(edit editor)
 }
 
 fn give_up(reason: Str) -> u8 { io.report(2, "nightseq: {system.unquoted_line(reason)}") }

@@ -229,3 +229,12 @@ test "at any terminal, the sequence lasts until the observer quits" with scenari
     expect editor.wait_for_exit(1s) is not none
   })
 }
+
+test "Ctrl-C still stops piped commands" with scenarios {
+  at_kitt_peak(() => {
+    editor = start_command(january)
+    expect becomes_true(1s, () => editor.stdout().contains("empty"))
+    editor.signal(:int)
+    expect editor.wait_for_exit(1s) == 130
+  })
+}
