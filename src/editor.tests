@@ -92,3 +92,8 @@ test "exported commands make the same sequence again" {
     == ["add M31 V 3 90 under 2.000", "add Crab Nebula Ha 2 300 under 1.750"]
   expect editor_after(lines.lines()).sequence.slots == editor.sequence.slots
 }
+
+test "an overrun counts the exposures after the first one that reaches twilight" {
+  var editor = editor_after(["add Polaris V 1 10h", "add Polaris R 1 50m"])
+  expect editor.reply("insert 1 M31 V 1 1h").ends_with(" 0h 54m 03s too long.")
+}
