@@ -1,3 +1,4 @@
+import time
 import ./fixtures { kitt_peak, night_of, numbered, targets }
 
 fn editor_after(lines: [Str]) -> Editor {
@@ -96,4 +97,14 @@ test "exported commands make the same sequence again" {
 test "an overrun counts the exposures after the first one that reaches twilight" {
   var editor = editor_after(["add Polaris V 1 10h", "add Polaris R 1 50m"])
   expect editor.reply("insert 1 M31 V 1 1h").ends_with(" 0h 54m 03s too long.")
+}
+
+// The claims end before the printing, so this is what checks the figure.
+test "cutting the overrun that's printed is just enough, wherever the exposure goes" {
+  var editor = editor_after(["add Polaris V 2 4h", "add Polaris R 3 20m", "add Polaris I 1 30m"])
+  (insert, length) = ("insert {each(1..=4)} Polaris B 1", each(5400, 9000, 30_000))
+  words = editor.reply("{insert} {length}").words().list()
+  overrun = time.parse_duration(words.last_items(5)[..3].join("")) else panic("it's too long")
+  expect editor.reply("{insert} {length - overrun.seconds() + 1}").ends_with("00m 01s too long.")
+  expect editor.reply("{insert} {length - overrun.seconds()}").ends_with("left before twilight.")
 }

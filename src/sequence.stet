@@ -81,6 +81,21 @@ pub fn Sequence.new(night: Night, gap: Gap, exposures: [Exposure]) -> Sequence {
       and result.gap == gap
   }
 
+  // What a refusal tells the observer is true of the sequence that was asked for.
+  claim if fails Refusal.past_twilight(index, exposure, end) {
+    index < exposures.size
+      and identical(exposure, exposures[index])
+      and start_of(exposures, index, gap) + duration(exposure, gap) >= night.dawn
+      and end == start_of(exposures, exposures.size, gap) - gap
+  }
+
+  claim if fails Refusal.too_low(index, exposure, second) {
+    index < exposures.size
+      and identical(exposure, exposures[index])
+      and 0 <= second - start_of(exposures, index, gap) <= duration(exposure, gap)
+      and not airmass.is_under(exposure.limit, night.track(exposure.target.j2000), second)
+  }
+
   var slots = List<Slot>(), start = 0
   for index, exposure in exposures {
     end = start + exposure.count * (exposure.length + gap) - gap
