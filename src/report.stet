@@ -86,7 +86,7 @@ pub fn Report.refusal(self, refusal: Refusal) -> Text {
     :no_such_index(index) => "the sequence has no number {index + 1}."
     :past_twilight(index, exposure, end) =>
       "{label(index, exposure)} would run into twilight at {@time(@night.dawn)}. "
-        + "That's {span(end - @night.dawn + 1)} too long."
+        + "The sequence would be {span(end - @night.dawn + 1)} too long."
     :too_low(index, exposure, second) =>
       "{label(index, exposure)} would be {@how_low(exposure, second)}. "
         + "It has to stay under {exposure.limit}."

@@ -31,7 +31,8 @@ test "a refusal says which exposure breaks, and when" {
   expect in_january([frames("M51", 1, 60)])
     == "M51, as number 1, would be below the horizon at 19:04:32. It has to stay under 2.000."
   expect in_january([frames("Polaris", 11, 3600)])
-    == "Polaris, as number 1, would run into twilight at 06:01:10. That's 0h 06m 43s too long."
+    == "Polaris, as number 1, would run into twilight at 06:01:10. "
+      + "The sequence would be 0h 06m 43s too long."
 }
 
 test "times name their zone on a night when the clocks go back" {

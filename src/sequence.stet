@@ -19,13 +19,17 @@ pub data Exposure {
   limit: airmass.Limit,
 }
 
+// How long it keeps the camera busy, counting the last frame's readout.
+fn Exposure.with_readouts(self, gap: Gap) -> Int { @count * (@length + gap) }
+
 // An exposure with its times, and its highest airmass between them.
 pub data Slot { exposure: Exposure, start: Second, end: Second, worst: Airmass }
 
 // Indexes count from 0. After a move, the exposure is at index `to`.
 pub type Edit = insert(at: Size, Exposure) | move(from: Size, to: Size) | delete(at: Size)
 
-// `end` and `second` are times in the sequence that the edit would have made.
+// `end` and `second` are times in the sequence that the edit would have made. `end` is when all of
+// it would end, which may be several exposures after the first to reach twilight.
 pub type Refusal =
   | no_such_index(Size)
   | past_twilight(index: Size, Exposure, end: Int)
@@ -98,8 +102,11 @@ pub fn Sequence.new(night: Night, gap: Gap, exposures: [Exposure]) -> Sequence {
 
   var slots = List<Slot>(), start = 0
   for index, exposure in exposures {
-    end = start + exposure.count * (exposure.length + gap) - gap
-    if end >= night.dawn { fail Refusal.past_twilight(index, exposure, end) }
+    end = start + exposure.with_readouts(gap) - gap
+    if end >= night.dawn {
+      last_end = exposures.sum(planned => planned.with_readouts(gap)) - gap
+      fail Refusal.past_twilight(index, exposure, last_end)
+    }
 
     match airmass.check(exposure.limit, night.track(exposure.target.j2000), start, end) {
       :worst(worst) => slots.push(Slot { exposure, start, end, worst })
