@@ -109,3 +109,9 @@ test "names that differ only in spaces have to be typed exactly" {
   expect catalog.lookup("Sh2 11")?.name == "Sh2 11" and catalog.lookup("Sh 211")?.name == "Sh 211"
   expect catalog.lookup(each("Sh211", "sh2 11")) is none
 }
+
+test "a name whose number repeats part of its prefix is found first" {
+  var text = "name,ra,dec\n"
+  for number in 1..=500 { text.add("BD+40 {number},01:00,+40:00\n") }
+  expect parse(text).found("BD+40 40") == ["BD+40 40", "BD+40 400", "BD+40 401"]
+}
