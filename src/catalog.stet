@@ -128,6 +128,11 @@ pub fn Catalog.lookup(self, name: Str) -> Target? {
 
 // Returns the targets whose names have the typed letters in order, with the best match first.
 pub fn Catalog.search(self, typed: Str, max_results: Int) -> List<Target> {
+  // However many others match, a whole name's own target isn't crowded out.
+  claim if max_results > 0 and @lookup(typed) is some(named) {
+    result.size > 0 and identical(result[0], named)
+  }
+
   // A capital letter would make the search match case.
   fuzzy.query(unicode.lower(typed)).best_match_indexes(@names, max_results).map(i => @targets[i])
 }
