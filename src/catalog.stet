@@ -126,13 +126,27 @@ pub fn Catalog.lookup(self, name: Str) -> Target? {
   @targets[try @keys.find(wanted)]
 }
 
-// Returns the targets whose names have the typed letters in order, with the best match first.
-pub fn Catalog.search(self, typed: Str, max_results: Int) -> List<Target> {
+// Returns the targets whose names have each typed word's letters in order, with the best match
+// first.
+pub fn Catalog.search(self, typed: Str, max_results: Size) -> List<Target> {
   // However many others match, a whole name's own target isn't crowded out.
   claim if max_results > 0 and @lookup(typed) is some(named) {
     result.size > 0 and identical(result[0], named)
   }
 
+  var found = List<Target>()
+  if @lookup(typed) is some(named) { found.push(named) }
+
   // A capital letter would make the search match case.
-  fuzzy.query(unicode.lower(typed)).best_match_indexes(@names, max_results).map(i => @targets[i])
+  lowered = unicode.lower(typed)
+
+  // Two words can match the same letters, so that "3C 3" fits 3C 1 as well as it fits 3C 33. So the
+  // names that have all the letters in order come before the rest.
+  for query in [unicode.words(lowered).join(""), lowered] {
+    for i in fuzzy.query(query).best_match_indexes(@names, max_results) {
+      if not found.any(target => target.name == @names[i]) { found.push(@targets[i]) }
+    }
+  }
+
+  copy found.first_items(max_results)
 }

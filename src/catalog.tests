@@ -115,3 +115,8 @@ test "a name whose number repeats part of its prefix is found first" {
   for number in 1..=500 { text.add("BD+40 {number},01:00,+40:00\n") }
   expect parse(text).found("BD+40 40") == ["BD+40 40", "BD+40 400", "BD+40 401"]
 }
+
+test "a search takes its words in any order, but prefers the one that was typed" {
+  expect named(["Orion Nebula"]).found("neb ori") == ["Orion Nebula"]
+  expect named(["3C 1", "3C 345"]).found("3c 3") == ["3C 345", "3C 1"]
+}
