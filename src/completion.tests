@@ -29,3 +29,7 @@ test "any text can be completed" (verb: Verb?, typed: Text) {
   line = if verb is some(known) { "{known.name} {typed}" } else { typed }
   expect completed(line).all(whole => whole.ends_with(" "))
 }
+
+test "a filter isn't taken for part of the name before it" {
+  expect completed(each("add Vega V", "insert 1 crab nebula R ")).is_empty()
+}
