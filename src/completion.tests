@@ -1,4 +1,4 @@
-import ./fixtures { numbered, targets }
+import ./fixtures { kitt_peak, numbered, targets }
 
 // Returns the whole line that each candidate would make.
 fn completed(typed: Str) -> List<Text> {
@@ -32,4 +32,14 @@ test "any text can be completed" (verb: Verb?, typed: Text) {
 
 test "a filter isn't taken for part of the name before it" {
   expect completed(each("add Vega V", "insert 1 crab nebula R ")).is_empty()
+}
+
+test "once a line has its target and filter, Tab loses nothing that was typed" {
+  (verb, rest) = (each("add", "insert 2"), each("", " ", " 1", " 3 1"))
+  for target in targets().search("", 100) {
+    for filter in kitt_peak().filters {
+      typed = "{verb} {target.name} {filter}{rest}"
+      expect completed(typed).all(whole => whole.starts_with(typed))
+    }
+  }
 }
