@@ -41,6 +41,7 @@
 - A catalog with a repeated name or a bad row is refused whole. A plain number isn't a position, since
   it could be in hours or degrees. Other columns are ignored.
 - Tab and `find` give the 20 best matches. A whole name's own target comes first.
+- Once a line has a whole name and a filter, Tab only offers names that begin with both.
 - Blank lines and lines that begin with # are skipped. Each line of a paste is a command of its own.
 - Refusals go to standard output with the other replies, and later lines still run.
 - At a terminal, Ctrl-C drops the line that's being typed. It never ends the editor, or stops a

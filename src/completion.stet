@@ -1,4 +1,5 @@
 // What Tab offers: a command's name, or the catalog's best matches for a target's.
+import unicode
 import extra/term_ui { Completions }
 import ./catalog { Catalog }
 import ./command { Verb }
@@ -21,7 +22,17 @@ fn target_start(text: Str, verb: Verb, operands_start: Size) -> Size? {
   }
 }
 
-pub fn complete(catalog: Catalog, before_cursor: Str) -> Completions {
+// Whether the text has a whole name, and then a filter.
+fn reaches_filter(catalog: Catalog, filters: [Text], typed: Str) -> Bool {
+  words = unicode.words(typed)
+  for i in 1..words.size {
+    if filters.has(words[i]) and catalog.lookup(words[..i].join(" ")) is not none { return true }
+  }
+
+  false
+}
+
+pub fn complete(catalog: Catalog, filters: [Text], before_cursor: Str) -> Completions {
   // A paste can have several lines, each of which is a command.
   line_start = if before_cursor.find_last('\n') is some(at) { at + 1 } else { 0 }
   verb_start = before_cursor.skip(line_start, blank)
@@ -33,6 +44,13 @@ pub fn complete(catalog: Catalog, before_cursor: Str) -> Completions {
   nothing = term_ui.no_completions(before_cursor)
   verb = Verb.from_name(before_cursor[verb_start..operands_start].trim()) else return nothing
   start = target_start(before_cursor, verb, operands_start) else return nothing
-  found = catalog.search(before_cursor[start..], max_candidates)
-  Completions { start, candidates: found.map(target => "{target.name} ") }
+  typed = before_cursor[start..]
+  var candidates = catalog.search(typed, max_candidates).map(target => "{target.name} ")
+
+  // "M31 V" may still be the start of M31 V1, but no other name may replace the filter.
+  if verb is not :find and reaches_filter(catalog, filters, typed) {
+    candidates.retain(name => unicode.lower(name).starts_with(unicode.lower(typed)))
+  }
+
+  Completions { start, candidates }
 }

@@ -1,8 +1,9 @@
+import ./catalog
 import ./fixtures { kitt_peak, numbered, targets }
 
 // Returns the whole line that each candidate would make.
 fn completed(typed: Str) -> List<Text> {
-  found = complete(targets(), typed)
+  found = complete(targets(), kitt_peak().filters, typed)
   found.candidates.map(candidate => "{typed[..found.start]}{candidate}")
 }
 
@@ -18,7 +19,7 @@ test "a target completes from a partial or abbreviated name, best first" {
 }
 
 test "the 20 best matches are offered" {
-  expect complete(numbered(21), "add hd").candidates.size == 20
+  expect complete(numbered(21), [], "add hd").candidates.size == 20
 }
 
 test "nothing is offered where no target belongs" {
@@ -42,4 +43,11 @@ test "once a line has its target and filter, Tab loses nothing that was typed" {
       expect completed(typed).all(whole => whole.starts_with(typed))
     }
   }
+}
+
+test "a name that goes on like a filter is still completed" {
+  both = catalog.parse("name,ra,dec\nM31,00:42,+41:16\nM31 V1,00:41,+41:10\n")
+  expect complete(both, ["V"], "add m31 V").candidates == ["M31 V1 "]
+  expect complete(both, ["V"], "add m31 V ").candidates.is_empty()
+  expect completed("find Vega V") == ["find Vega "]
 }

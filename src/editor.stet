@@ -11,7 +11,7 @@ const max_suggestions = 3
 const max_found = 20
 
 pub type Editor {
-  site: Site,
+  pub readonly site: Site,
   pub readonly catalog: Catalog,
   pub readonly sequence: Sequence,
   report: Report,

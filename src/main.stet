@@ -86,7 +86,11 @@ fn run_plain_lines(edit editor: Editor) -> u8 {
 fn run_prompt(edit editor: Editor) {
   var input = prompt.Input.new("> ", [])
   loop {
-    match input.read(complete: before => completion.complete(editor.catalog, before)) {
+    typed = input.read(
+      complete: before => completion.complete(editor.catalog, editor.site.filters, before)
+    )
+
+    match typed {
       :text(text) => for line in text.lines() {
         if run_line(edit editor, line) is :quit { return }
       }

@@ -170,6 +170,14 @@ test "at a terminal, Tab completes a target and Up recalls a command" with scena
   })
 }
 
+test "at a terminal, Tab leaves one of the site's filters in place" with scenarios {
+  at_kitt_peak(() => {
+    editor = start_command(january, has_terminal: true)
+    press(editor, "", ">")
+    press(editor, "add Crab Nebula R\t 1 60\r", "Crab Nebula  R")
+  })
+}
+
 test "each line of a paste is a command" with scenarios {
   at_kitt_peak(() => {
     editor = start_command(january, has_terminal: true)
