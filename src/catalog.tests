@@ -120,3 +120,7 @@ test "a search takes its words in any order, but prefers the one that was typed"
   expect named(["Orion Nebula"]).found("neb ori") == ["Orion Nebula"]
   expect named(["3C 1", "3C 345"]).found("3c 3") == ["3C 345", "3C 1"]
 }
+
+test "a file with no targets isn't taken for a catalog" {
+  expect parse(each("M31,00:42:44,+41:16:09\n", "", "name,ra,dec\n")) fails _
+}
