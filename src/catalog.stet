@@ -7,6 +7,7 @@ import ./sky
 
 // `keys` has each target's name without its case or spaces.
 pub type Catalog { targets: List<Target>, names: List<Text>, keys: List<Text> }
+  claim not @targets.is_empty()
   claim @names.size == @targets.size and @keys.size == @targets.size
   claim every i, target in @targets { @names[i] == target.name and @keys[i] == key(target.name) }
   // A target's exact name never finds another one.
