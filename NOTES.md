@@ -38,8 +38,8 @@
   in those, each has to be typed exactly. A partial name is refused with suggestions, so that M3 is
   never taken for M31.
 - A filter has to be one of the site's, in the same case, since r and R are different filters.
-- A catalog with a repeated name or a bad row is refused whole. A plain number isn't a position, since
-  it could be in hours or degrees. Other columns are ignored.
+- A catalog with no targets, a repeated name or heading, or a bad row is refused whole. A plain number
+  isn't a position, since it could be in hours or degrees. Other columns are ignored.
 - Tab and `find` give the 20 best matches. A whole name's own target comes first.
 - Once a line has a whole name and a filter, Tab only offers names that begin with both.
 - Blank lines and lines that begin with # are skipped. Each line of a paste is a command of its own.

@@ -32,6 +32,14 @@ pub BadRow is Shown {
   fn text(self) -> LogLine { "line {@line}: {@problem.message}" }
 }
 
+pub data NoTargets {}
+
+pub NoTargets is Shown {
+  fn text(self) -> LogLine {
+    "expected the headings name,ra,dec and then at least one target"
+  }
+}
+
 data Row { name: Text, ra: Text, dec: Text }
 Row is csv.Csv
 
@@ -93,6 +101,8 @@ pub fn parse(text: Str) -> Catalog {
     if not seen.add(target.name) { fail BadRow { line: reader.line, problem: :repeated_name } }
     targets.push(target)
   }
+
+  if targets.is_empty() { fail NoTargets {} }
 
   names = targets.map(target => target.name)
   keys = targets.map(target => key(target.name))

@@ -122,5 +122,5 @@ test "a search takes its words in any order, but prefers the one that was typed"
 }
 
 test "a file with no targets isn't taken for a catalog" {
-  expect parse(each("M31,00:42:44,+41:16:09\n", "", "name,ra,dec\n")) fails _
+  expect parse(each("M31,00:42:44,+41:16:09\n", "", "name,ra,dec\n")) fails NoTargets {}
 }

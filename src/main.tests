@@ -123,6 +123,12 @@ test "the editor doesn't start without a site, a catalog and a night" with scena
       "bad.csv: line 2: ra must be hours, minutes and seconds, such as 05:35:17.3",
     )
 
+    scenarios.write_file("bare.csv", "M1,05:34,22:00\n")
+    expect_no_start(
+      "site.json bare.csv",
+      "bare.csv: expected the headings name,ra,dec and then at least one target",
+    )
+
     scenarios.write_file("north.json", site_json.replace("31.9583", "60"))
     expect_no_start(
       "north.json catalog.csv --date 2027-06-21",
