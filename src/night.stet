@@ -32,6 +32,10 @@ pub spec fn Night.is_dark(self, twilight: Depression) -> Bool {
   every second in 0..@dawn { is_dark_at(@place, twilight, @dusk, second) }
 }
 
+spec fn Night.is_in_day_from(self, start: Moment) -> Bool {
+  start <= @dusk < @moment(@dawn) <= start + 24h
+}
+
 // Whether each unbroken darkness from `start` until second `end` lasts at most `length` seconds.
 spec fn no_darkness_is_longer(
   length: Second,
@@ -74,6 +78,8 @@ pub fn find(place: sky.Place, twilight: Depression, clocks: zone.Zone, evening: 
     night.evening == evening and identical(night.place, place) and night.is_dark(twilight)
   }
 
+  // It's never another date's night, or an empty one.
+  claim if result is some(night) { night.is_in_day_from(noon(place, clocks, evening)) }
   claim no_darkness_is_longer(
     result?.dawn else 0,
     place,
@@ -95,6 +101,7 @@ pub fn find(place: sky.Place, twilight: Depression, clocks: zone.Zone, evening: 
       night.evening == evening and identical(night.place, place) and night.is_dark(twilight)
     }
 
+    invariant if longest is some(night) { night.is_in_day_from(start) }
     invariant no_darkness_is_longer(longest?.dawn else 0, place, twilight, start, second)
 
     if not sky.is_sun_below(place, start + Duration.from_seconds(second), twilight) {
