@@ -12,6 +12,15 @@
   otherwise.
 - **Are whole seconds enough?** Lengths and the gap are whole seconds, so a frame of 0.5 s can't be
   planned.
+- **Should case and spaces count in a name?** They don't, so that `ngc891` works. But if the catalog
+  has only MU Cep, then `add mu Cep` plans that star, which is a different one. The table shows the
+  catalog's spelling.
+- **Should leaving ask first?** `quit` and Ctrl-D end the editor at once, and a sequence that wasn't
+  exported has to be typed again.
+- **Should a polar night be cut at noon?** It is here, and the cut is called dusk and morning twilight
+  although the sky is still dark.
+- **Should Tab look past its 20 best matches?** It fills in what those share. So with a full NGC
+  catalog, `add N` becomes `add NGC`, even if the North America Nebula is listed too.
 
 ## Rules that must always hold
 1. My first exposure starts at dusk, and each later one starts exactly one readout gap after the one

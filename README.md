@@ -61,8 +61,11 @@ Copy the two files in example/.
   and the result keeps those rules. It then makes that change to the list of exposures, and no other.
 - A refused command leaves the sequence exactly as it was. So do `show`, `export`, `find`, `help` and
   a blank line, which are never refused once they've been read as such.
+- When an edit is refused for airmass or twilight, the exposure that's blamed would break that rule.
+  An overrun is worked out from the end of the whole sequence.
 - An exact name finds its own target in the catalog. Any other name finds a target just when it's the
-  same name as that one's and no other's, so the editor never picks one of two.
+  same name as that one's and no other's, so the editor never picks one of two. A search for such a
+  name gives its target first.
 - The stretches that are worked out for `find` are exactly the seconds of the night at which a target
   is under the limit that they're given.
 
@@ -80,5 +83,5 @@ Copy the two files in example/.
 
 **Only tested:** the astronomy, which is compared with textbook examples and with a separate
 calculation at six sites. So are reading the files and commands, which night is tonight and which noon
-a date's night follows, that `find` is given the site's limit, ranking and completing names, the
-prompt, the exit codes, and all that's printed.
+a date's night follows, that `find` is given the site's limit, the rest of ranking and completing
+names, the prompt, the exit codes, and all that's printed.
