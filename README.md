@@ -35,6 +35,9 @@ The Airmass column is each exposure's worst.
 | `find [NAME]` | Lists the best matches, and when each is under the site's limit. |
 | `help`, `quit` | Ctrl-D quits too. |
 
+Case and spaces count in a name only where they tell two of the catalog's targets apart. So `ngc891`
+finds NGC 891, but `mu Cep` also finds MU Cep, a different star, if only that one is listed.
+
 The editor writes no files. To keep a sequence, copy what `export` prints, and later paste it or pipe
 it in. With piped commands, the exit code is 1 if any was refused. It's 2 if the editor can't start.
 
@@ -46,6 +49,9 @@ Copy the two files in example/.
   `time_zone`, `filters`, `readout_seconds` and usual `airmass_limit`. It may also have
   `twilight_degrees`, which is how far down the Sun has to be, from 0 to the usual 18.
 - **catalog.csv** has the columns `name`, `ra` (`hh:mm:ss`) and `dec` (`±dd:mm:ss`), for J2000.
+
+The first time you run it, check the dusk in the first line. A longitude with the wrong sign is
+accepted, and shows only as a dusk at the wrong time.
 
 ## How sure it is
 
