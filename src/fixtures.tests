@@ -17,12 +17,17 @@ pub const siding_spring_json = `
 pub fn kitt_peak() -> site.Site { site.parse(site_json) }
 pub fn targets() -> catalog.Catalog { catalog.parse(catalog_csv) }
 
-// A catalog of HD 1, HD 2 and so on.
-pub fn numbered(size: Size) -> catalog.Catalog {
-  var text = "name,ra,dec\n"
-  for number in 1..=size { text.add("HD {number},01:00,+02:00\n") }
-  catalog.parse(text)
+// The text of a catalog whose targets are all in one place, which is up at dusk.
+pub fn catalog_of(names: [Text]) -> Text {
+  "name,ra,dec\n" + names.map(name => "{name},01:00,+02:00\n").join("")
 }
+
+pub fn series(prefix: Str, first: Size, last: Size) -> List<Text> {
+  List.filled_by(last - first + 1, i => "{prefix}{first + i}")
+}
+
+// A catalog of HD 1, HD 2 and so on.
+pub fn numbered(size: Size) -> catalog.Catalog { catalog.parse(catalog_of(series("HD ", 1, size))) }
 
 pub fn night_of(observatory: site.Site, date: Str = "2027-01-07") -> night.Night {
   evening = time.Date.parse(date) else panic("that's a date")

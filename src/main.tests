@@ -2,7 +2,7 @@
 import time
 import extra/tui
 import server/scenarios { CommandResult, HostProcess, becomes_true, run_command, start_command }
-import ./fixtures { catalog_csv, siding_spring_json, site_json }
+import ./fixtures { catalog_csv, catalog_of, series, siding_spring_json, site_json }
 
 const january = "site.json catalog.csv --date 2027-01-07"
 const heading = "Kitt Peak, night of 2027-01-07: dusk 19:04:32, morning twilight 06:01:10\n"
@@ -181,6 +181,62 @@ test "at a terminal, Tab leaves one of the site's filters in place" with scenari
     editor = start_command(january, has_terminal: true)
     press(editor, "", ">")
     press(editor, "add Crab Nebula R\t 1 60\r", "Crab Nebula  R")
+  })
+}
+
+fn write_catalog(names: [Text]) { scenarios.write_file("catalog.csv", catalog_of(names)) }
+
+// Types the text and Tab at a new editor. Returns the line that this leaves, and the rows below it.
+fn after_tab(typed: Str) -> (Text, Text) {
+  editor = start_command(january, has_terminal: true)
+  press(editor, "", ">")
+  press(editor, typed, "> {typed}".trim_end())
+  editor.type_text("\t")
+  expect editor.wait_for_exit(1s) is none
+  below = screen(editor).lines()[4..].join("\n")
+
+  // A mark at the cursor shows whether the line ends with a space.
+  press(editor, "|", "|")
+  line = Text(screen(editor).lines()[3].trim_end().trim_prefix("> ").trim_suffix("|"))
+  editor.signal(:kill)
+  (line, below)
+}
+
+test "Tab fills in only what all of a thousand matches share" with scenarios {
+  at_kitt_peak(() => {
+    write_catalog(series("TOI-", 1000, 5999))
+    for typed in ["add TOI-2", "insert 1 TOI-2", "find TOI-2"] {
+      (line, listed) = after_tab(typed)
+      expect line == typed
+      expect listed.words().first() == "TOI-2000" and listed.count("TOI-") == 20
+    }
+
+    expect after_tab("add TOI").0 == "add TOI-"
+    expect after_tab("add TOI-2345").0 == "add TOI-2345 "
+  })
+}
+
+test "Tab doesn't rule out a match that ranks below thousands of others" with scenarios {
+  at_kitt_peak(() => {
+    write_catalog(["North America Nebula"] + series("NGC ", 1, 7840))
+    expect after_tab("add N").0 == "add N"
+    expect after_tab("add ng").0 == "add NGC "
+  })
+}
+
+test "the catalog's last row counts in what Tab fills in" with scenarios {
+  at_kitt_peak(() => {
+    write_catalog(series("HD ", 100_000, 100_099))
+    expect after_tab("add hd").0 == "add HD 1000"
+    write_catalog(series("HD ", 100_000, 100_099) + ["HD 200000"])
+    expect after_tab("add hd").0 == "add HD "
+  })
+}
+
+test "Tab doesn't turn a target and its filter into another target" with scenarios {
+  at_kitt_peak(() => {
+    write_catalog(["Vega", "Vega Variable"])
+    expect after_tab("add Vega V").0 == "add Vega V"
   })
 }
 
