@@ -43,7 +43,8 @@ None.
 - `find` gives the 20 best matches. A whole name's own target comes first, as it does for Tab.
 - Tab completes a single match in full. Of several, it fills in only a beginning that they all share,
   however many they are. Otherwise the line stays, and it lists at most 20, with the best first.
-- Once a line has a whole name and a filter, Tab only offers names that begin with both.
+- Once a line has a whole name and a filter, Tab only offers names that begin with both. If filling
+  those in would rule out another match, the line stays, and that match is listed after them.
 - Blank lines and lines that begin with # are skipped. Each line of a paste is a command of its own.
 - Refusals go to standard output with the other replies, and later lines still run.
 - At a terminal, Ctrl-C drops the line that's being typed. It never ends the editor, or stops a

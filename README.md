@@ -10,7 +10,8 @@ airmass limit, or run into morning twilight.
     tmp/nightseq example/site.json example/catalog.csv --date 2027-01-07
 
 Without `--date` it plans tonight. Tab completes a command or a target, even from an abbreviation
-such as `orineb`. Up and Ctrl-R recall earlier commands.
+such as `orineb`. If several names match, it fills in only a beginning that they all share, or else
+lists up to 20, with the best first. Up and Ctrl-R recall earlier commands.
 
     Kitt Peak, night of 2027-01-07: dusk 19:04:32, morning twilight 06:01:10
     The sequence is empty.
@@ -72,6 +73,9 @@ accepted, and shows only as a dusk at the wrong time.
 - An exact name finds its own target in the catalog. Any other name finds a target just when it's the
   same name as that one's and no other's, so the editor never picks one of two. A search for such a
   name gives its target first.
+- Tab's list of targets has at most 20 names. If they share a beginning that's longer than what was
+  typed, so does every match that was found. Finding the matches, and that the prompt fills in no more
+  than the list shares, are only tested.
 - The stretches that are worked out for `find` are exactly the seconds of the night at which a target
   is under the limit that they're given.
 

@@ -139,14 +139,17 @@ pub fn Catalog.lookup(self, name: Str) -> Target? {
 
 // Returns the targets whose names have each typed word's letters in order, with the best match
 // first.
-pub fn Catalog.search(self, typed: Str, max_results: Size) -> List<Target> {
+pub fn Catalog.search(self, typed: Str, max_results: Size = Size.largest()) -> List<Target> {
   // However many others match, a whole name's own target isn't crowded out.
   claim if max_results > 0 and @lookup(typed) is some(named) {
     result.size > 0 and identical(result[0], named)
   }
 
-  var found = List<Target>()
-  if @lookup(typed) is some(named) { found.push(named) }
+  var found = List<Target>(), seen = Set<Text>()
+  if @lookup(typed) is some(named) {
+    seen.add(named.name)
+    found.push(named)
+  }
 
   // A capital letter would make the search match case.
   lowered = unicode.lower(typed)
@@ -155,9 +158,10 @@ pub fn Catalog.search(self, typed: Str, max_results: Size) -> List<Target> {
   // names that have all the letters in order come before the rest.
   for query in [unicode.words(lowered).join(""), lowered] {
     for i in fuzzy.query(query).best_match_indexes(@names, max_results) {
-      if not found.any(target => target.name == @names[i]) { found.push(@targets[i]) }
+      if seen.add(@names[i]) { found.push(@targets[i]) }
     }
   }
 
-  copy found.first_items(max_results)
+  found.truncate(max_results)
+  found
 }

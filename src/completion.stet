@@ -32,6 +32,37 @@ fn reaches_filter(catalog: Catalog, filters: [Text], typed: Str) -> Bool {
   false
 }
 
+spec fn all_begin(names: [Text], beginning: Str) -> Bool {
+  every name in names { name.starts_with(beginning) }
+}
+
+fn shared_size(a: Str, b: Str) -> Size { a.bytes.common_prefix(b.bytes).size }
+
+// Returns the first few names that are offered. The prompt fills in whatever those share beyond
+// what was typed, so if that would rule out a match, the list ends with the match that shares the
+// least.
+fn shortlist(offered: [Text], matches: [Text], typed: Str) -> List<Text> {
+  claim result.size <= 20 and result.first() == offered.first()
+
+  // Nothing that the prompt could fill in rules out a match.
+  claim every beginning: Text {
+    if not result.is_empty() and beginning.size > typed.size and all_begin(result, beginning) {
+      all_begin(matches, beginning)
+    }
+  }
+
+  var listed = copy offered.first_items(max_candidates)
+  best = offered.first() else return listed
+  odd_one = matches.min_by(name => shared_size(best, name)) else return listed
+  certain = max(shared_size(best, odd_one), typed.size)
+  if listed.all(name => shared_size(best, name) > certain) {
+    listed.truncate(max_candidates - 1)
+    listed.push(odd_one)
+  }
+
+  listed
+}
+
 pub fn complete(catalog: Catalog, filters: [Text], before_cursor: Str) -> Completions {
   // A paste can have several lines, each of which is a command.
   line_start = if before_cursor.find_last('\n') is some(at) { at + 1 } else { 0 }
@@ -45,12 +76,13 @@ pub fn complete(catalog: Catalog, filters: [Text], before_cursor: Str) -> Comple
   verb = Verb.from_name(before_cursor[verb_start..operands_start].trim()) else return nothing
   start = target_start(before_cursor, verb, operands_start) else return nothing
   typed = before_cursor[start..]
-  var candidates = catalog.search(typed, max_candidates).map(target => "{target.name} ")
+  matches = catalog.search(typed).map(target => "{target.name} ")
 
   // "M31 V" may still be the start of M31 V1, but no other name may replace the filter.
-  if verb is not :find and reaches_filter(catalog, filters, typed) {
-    candidates.retain(name => unicode.lower(name).starts_with(unicode.lower(typed)))
-  }
+  has_filter = verb is not :find and reaches_filter(catalog, filters, typed)
+  offered = matches.filter(name => {
+    not has_filter or unicode.lower(name).starts_with(unicode.lower(typed))
+  })
 
-  Completions { start, candidates }
+  Completions { start, candidates: shortlist(offered, matches, typed) }
 }

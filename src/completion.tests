@@ -53,6 +53,13 @@ test "a name that goes on like a filter is still completed" {
   expect completed("find Vega V") == ["find Vega "]
 }
 
+test "past a filter, another match is listed only if it would be ruled out" {
+  nova = catalog.parse(catalog_of(["M31", "M31 Nova", "M31 V10", "M31 V11", "M31 V2"]))
+  expect complete(nova, ["V"], "add M31 V").candidates == ["M31 V2 ", "M31 V10 ", "M31 V11 "]
+  vega = catalog.parse(catalog_of(["Vega", "Vega Variable"]))
+  expect complete(vega, ["V"], "add Vega V").candidates == ["Vega Variable ", "Vega "]
+}
+
 // Few letters, so that names often match the same text and begin alike.
 table Stem | text: Str {
   initial  | "N"
