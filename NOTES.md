@@ -1,7 +1,8 @@
 # Notes
 
 ## Open questions
-None.
+- **Should a dumb terminal exit with 0 after a refusal?** It exits with 1, as piped commands do,
+  where any other terminal exits with 0.
 
 ## Rules that must always hold
 1. My first exposure starts at dusk, and each later one starts exactly one readout gap after the one

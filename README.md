@@ -40,7 +40,8 @@ Case and spaces count in a name only where they tell two of the catalog's target
 finds NGC 891, but `mu Cep` also finds MU Cep, a different star, if only that one is listed.
 
 The editor writes no files. To keep a sequence, copy what `export` prints, and later paste it or pipe
-it in. With piped commands, the exit code is 1 if any was refused. It's 2 if the editor can't start.
+it in. At a terminal, `quit` and Ctrl-D print that too, unless the sequence is empty. With piped
+commands, the exit code is 1 if any was refused. It's 2 if the editor can't start.
 
 ## Your own site
 
@@ -94,4 +95,5 @@ accepted, and shows only as a dusk at the wrong time.
 **Only tested:** the astronomy, which is compared with textbook examples and with a separate
 calculation at six sites. So are reading the files and commands, which night is tonight and which noon
 a date's night follows, that `find` is given the site's limit, the rest of ranking and completing
-names, the prompt, the exit codes, and all that's printed.
+names, the prompt, the exit codes, and all that's printed. That includes what's printed when you
+leave, and that it makes the same sequence again.

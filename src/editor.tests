@@ -1,5 +1,6 @@
 import time
-import ./fixtures { kitt_peak, night_of, numbered, targets }
+import ./airmass
+import ./fixtures { catalog_of, kitt_peak, night_of, numbered, targets }
 
 fn editor_after(lines: [Str]) -> Editor {
   var editor = Editor(kitt_peak(), targets(), Sequence(night_of(kitt_peak()), 20, []))
@@ -92,6 +93,44 @@ test "exported commands make the same sequence again" {
   expect lines.lines()[1..]
     == ["add M31 V 3 90 under 2.000", "add Crab Nebula Ha 2 300 under 1.750"]
   expect editor_after(lines.lines()).sequence.slots == editor.sequence.slots
+}
+
+// Names that could be taken for each other, or for another part of a command.
+const awkward_names: List<Text> = [
+  "mu Cep", "MU Cep", "Sh2 11", "Sh 211", "M31", "M31 V", "Down under 2", "# 7", "É 1 60",
+]
+
+type Position = Int where 1 <= it <= 4
+type Few = Int where 1 <= it <= 90
+
+type Step =
+  | insert(at: Position, name: u8, filter: u8, count: Few, length: Few, limit: airmass.Limit?)
+  | move(from: Position, to: Position)
+  | delete(at: Position)
+
+type Steps = List<Step> where it.size <= 12
+
+fn Step.line(self, site: Site) -> Text {
+  match self {
+    :insert(at, name, filter, count, length, limit) =>
+      "insert {at} {awkward_names[Int(name) % awkward_names.size]} "
+        + "{site.filters[Int(filter) % site.filters.size]} {count} {length}"
+        + (limit.map(airmass => " under {airmass}") else "")
+    :move(from, to) => "move {from} {to}"
+    :delete(at) => "delete {at}"
+  }
+}
+
+test "whatever edits made a sequence, its export makes it again" (steps: Steps) {
+  observatory = Site { ..kitt_peak(), filters: ["V", "v", "under", "60"] }
+  listed = catalog.parse(catalog_of(awkward_names))
+  var fresh = Editor(observatory, listed, Sequence(night_of(observatory), 20, []))
+  var editor = copy fresh
+  _ = editor.run("add MU Cep under 1 60")
+  for step in steps { _ = editor.reply(step.line(observatory)) }
+
+  for line in editor.reply("export").lines() { _ = fresh.run(line) }
+  expect fresh.sequence.slots == editor.sequence.slots
 }
 
 test "an overrun counts the exposures after the first one that reaches twilight" {

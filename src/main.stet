@@ -100,14 +100,26 @@ fn run_prompt(edit editor: Editor) {
   }
 }
 
+// What was typed is kept nowhere else, so it's printed for the observer to copy.
+fn leave(edit editor: Editor) {
+  if not editor.sequence.slots.is_empty() { _ = run_line(edit editor, "export") }
+}
+
 // Ctrl-C is a key while the prompt waits for a line. At other times it's a signal, which would end
 // the editor and lose the sequence.
 fn run_at_terminal(edit editor: Editor) -> u8 {
   terminal.prompt(screen => with screen_io.ScreenIo = screen {
     // This has to be the inner one, or `terminal.prompt` would get the signal first.
-    sockets.ignore_signals([:int], () => run_prompt(edit editor))
+    sockets.ignore_signals([:int], () => {
+      run_prompt(edit editor)
+      leave(edit editor)
+    })
   }) catch terminal.NoTerminal(_) {
-    return sockets.ignore_signals([:int], () => run_plain_lines(edit editor))
+    return sockets.ignore_signals([:int], () => {
+      exit_code = run_plain_lines(edit editor)
+      leave(edit editor)
+      exit_code
+    })
   }
 
   0

@@ -308,3 +308,58 @@ test "Ctrl-C still stops piped commands" with scenarios {
     expect editor.wait_for_exit(1s) == 130
   })
 }
+
+// Leaves by quit or by Ctrl-D, and returns the exit code and the lines that are printed meanwhile.
+fn leave_by(editor: HostProcess, keys: Str, term: Str) -> (Int?, List<Text>) {
+  expect editor.wait_for_exit(1s) is none
+  rows_before = screen(editor).trim_end().lines().size
+
+  // A real terminal that isn't raw turns this key into the end of input, but the fake one doesn't.
+  if keys == control_d and term == "dumb" { editor.close_input() } else { editor.type_text(keys) }
+  exit_code = editor.wait_for_exit(1s)
+  (exit_code, screen(editor).trim_end().lines()[rows_before..].map(row => Text(row.trim_end())))
+}
+
+test "leaving any terminal prints the sequence as export would" with scenarios {
+  at_kitt_peak(() => {
+    (term, keys) = (each("xterm", "dumb"), each("quit\r", control_d))
+    editor = start_command("TERM={term} {january}", has_terminal: true)
+    press(editor, "add ngc7331 V 3 10m\r", "left before twilight")
+    press(editor, "insert 1 M31 R 18 300\r", "Refused")
+    if each(false, true) { press(editor, "export\r", "under 2.000\n") }
+
+    (exit_code, printed) = leave_by(editor, keys, term)
+    expect printed == ["# {heading.trim_end()}", "add NGC 7331 V 3 600 under 2.000"]
+    expect exit_code == if term == "dumb" { 1 } else { 0 }
+  })
+}
+
+test "leaving with an empty sequence prints nothing" with scenarios {
+  at_kitt_peak(() => {
+    (term, keys) = (each("xterm", "dumb"), each("quit\r", control_d))
+    editor = start_command("TERM={term} {january}", has_terminal: true)
+    press(editor, "add M31 V 1 60\r", "left before twilight")
+    editor.type_text("delete 1\r")
+    expect leave_by(editor, keys, term) == (0, [])
+  })
+}
+
+test "piped commands print nothing more as they end" with scenarios {
+  at_kitt_peak(() => {
+    result = run_command(january, input: "add ngc7331 V 3 10m\n{each("quit\n", "")}")
+    expect result.exit_code == 0 and result.stdout.ends_with("10h 25m 58s left before twilight.\n")
+  })
+}
+
+test "what's printed on leaving makes the same sequence in a new editor" with scenarios {
+  at_kitt_peak(() => {
+    editor = start_command(january, has_terminal: true)
+    press(editor, "add crabnebula Ha 2 5m under 1.75\r", "Crab Nebula")
+    press(editor, "insert 1 m31 V 3 90\r", "M31")
+    (_, printed) = leave_by(editor, control_d, "xterm")
+
+    again = run_command(january, input: printed.join("\n"))
+    expect again.exit_code == 0
+    expect screen(editor).contains(again.stdout.trim_end().lines().last_items(4).join("\n"))
+  })
+}
