@@ -1,0 +1,63 @@
+#!/usr/bin/env python3
+"""Types at the built program, $PROGRAM, on a real terminal whose output goes through `tee log`.
+
+The simulated terminal has no second program writing to it, so it can't show what happens here.
+"""
+import os
+import pty
+import select
+import signal
+
+EXAMPLE = os.path.join(os.path.dirname(os.path.abspath(__file__)), "..", "example")
+EDITOR = '"$PROGRAM" "$EXAMPLE/site.json" "$EXAMPLE/catalog.csv" --date 2027-01-07'
+ADD_M31 = b"add M31 V 1 60 under 2.000"
+
+
+class Session:
+    def __init__(self, pipeline):
+        self.screen = b""
+        self.pid, self.terminal = pty.fork()
+        if self.pid == 0:
+            signal.signal(signal.SIGINT, signal.SIG_DFL)
+            # The trap keeps the shell alive at Ctrl-C, as an interactive one would be.
+            script = f'trap : INT; {EDITOR} {pipeline}; echo "exit ${{PIPESTATUS[0]}}."'
+            os.execvpe("bash", ["bash", "-c", script], {**os.environ, "TERM": "xterm", "EXAMPLE": EXAMPLE})
+        self.press(b"", b"Type help")
+
+    def press(self, keys, expected):
+        """Types the keys, and waits for new output that has the expected text."""
+        start = len(self.screen)
+        os.write(self.terminal, keys)
+        while expected not in self.screen[start:]:
+            assert select.select([self.terminal], [], [], 30)[0], self.screen
+            self.screen += os.read(self.terminal, 65536)
+
+    def leave(self, keys):
+        """Returns the lines of the screen and of the log."""
+        self.press(keys, b"exit 0.")
+        os.waitpid(self.pid, 0)
+        os.close(self.terminal)
+        with open("log", "rb") as log:
+            return self.screen.split(b"\r\n"), log.read().split(b"\n")[:-1]
+
+
+def tables_start_at_the_left_edge(keys):
+    session = Session("| tee log")
+    for _ in range(10):
+        session.press(b"add M31 V 1 60\r", b"left before twilight.")
+    screen, log = session.leave(keys)
+
+    # A line feed with no carriage return would leave the cursor in its column.
+    assert not any(b"\n" in row for row in screen), "a line doesn't start at the left edge"
+
+    # Each line of the log is a whole line of the screen, with no prompt before it.
+    rows = iter(screen)
+    for line in log:
+        assert line in rows, (line, screen)
+    assert not any(b"\x1b" in line or b"\r" in line for line in log), log
+    assert sum(b"1  19:04:32  19:05:32" in line for line in log) == 10, log
+    assert log[-10:] == [ADD_M31] * 10, log
+
+
+tables_start_at_the_left_edge(b"quit\r")
+tables_start_at_the_left_edge(b"\x04")
