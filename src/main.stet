@@ -14,6 +14,10 @@ import ./night
 import ./sequence { Sequence }
 import ./site
 
+// The prompt makes the terminal raw, which garbles what another program prints there, such as tee.
+// So it's only used when the replies go straight to the terminal.
+claim before prompt.Input.read(_, _, _, _) { Terminal.is_terminal(:output) returned true }
+
 // Edits one night's sequence of exposures. Type help in the editor for its commands.
 data Options {
   site: cli.File,
