@@ -1,8 +1,8 @@
 # Notes
 
 ## Open questions
-- **Should a dumb terminal exit with 0 after a refusal?** It exits with 1, as piped commands do,
-  where any other terminal exits with 0.
+- **Should a dumb terminal exit with 0 after a refusal?** It exits with 1, as piped commands do.
+  Any other terminal exits with 0, and so does any terminal whose output goes to a pipe or a file.
 
 ## Rules that must always hold
 1. My first exposure starts at dusk, and each later one starts exactly one readout gap after the one
@@ -52,3 +52,5 @@
   command or a paste that's already running. History lasts for one session.
 - At any terminal, `quit` and Ctrl-D ask nothing. Unless the sequence is empty, they first print what
   `export` would, even straight after an export. With piped commands they print nothing.
+- When the output goes through another program, such as tee, every line starts at the screen's left
+  edge, and that program gets the replies as plain text.

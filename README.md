@@ -43,6 +43,10 @@ The editor writes no files. To keep a sequence, copy what `export` prints, and l
 it in. At a terminal, `quit` and Ctrl-D print that too, unless the sequence is empty. With piped
 commands, the exit code is 1 if any was refused. It's 2 if the editor can't start.
 
+To keep a log, put `| tee -i log` after the command. Whenever the output isn't a terminal, the editor
+reads plain lines, so there's no `>` prompt, Tab or history. Without `-i`, Ctrl-C ends tee and so the
+log. The editor then says so, and goes on with its replies on the screen alone.
+
 ## Your own site
 
 Copy the two files in example/.
@@ -77,6 +81,7 @@ accepted, and shows only as a dusk at the wrong time.
 - Tab's list of targets has at most 20 names. If they share a beginning that's longer than what was
   typed, so does every match that was found. Finding the matches, and that the prompt fills in no more
   than the list shares, are only tested.
+- The prompt, with its Tab and history, is only used when the output is a terminal.
 - The stretches that are worked out for `find` are exactly the seconds of the night at which a target
   is under the limit that they're given.
 

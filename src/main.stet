@@ -17,6 +17,7 @@ import ./site
 // The prompt makes the terminal raw, which garbles what another program prints there, such as tee.
 // So it's only used when the replies go straight to the terminal.
 claim before prompt.Input.read(_, _, _, _) { Terminal.is_terminal(:output) returned true }
+claim before terminal.prompt(_) { Terminal.is_terminal(:output) returned true }
 
 // Edits one night's sequence of exposures. Type help in the editor for its commands.
 data Options {
@@ -58,14 +59,14 @@ fn open(options: Options) -> Editor {
 
 type Outcome = done | refused | quit
 
-fn run_line(edit editor: Editor, line: Str) -> Outcome {
+fn run_line<E>(edit editor: Editor, line: Str, print: fn(Str) fails E) -> Outcome {
   reply = editor.run(line) catch refused {
-    Console.print("Refused: {printf.replace_control_chars(refused.reason)}")
+    print("Refused: {printf.replace_control_chars(refused.reason)}")
     return :refused
   }
 
   match reply {
-    :text(text) => Console.print(text)
+    :text(text) => print(text)
     :nothing => {}
     :quit => return :quit
   }
@@ -74,10 +75,10 @@ fn run_line(edit editor: Editor, line: Str) -> Outcome {
 }
 
 // Exits with 1 if any line was refused, so that a script can tell.
-fn run_plain_lines(edit editor: Editor) -> u8 {
+fn run_plain_lines<E>(edit editor: Editor, print: fn(Str) fails E) -> u8 {
   var input = io.stdin(), exit_code: u8 = 0
   while input.read_line() is some(line) {
-    match run_line(edit editor, line.utf8_lossy()) {
+    match run_line(edit editor, line.utf8_lossy(), print) {
       :done => {}
       :refused => exit_code = 1
       :quit => break
@@ -85,6 +86,11 @@ fn run_plain_lines(edit editor: Editor) -> u8 {
   }
 
   exit_code
+}
+
+// What was typed is kept nowhere else, so it's printed for the observer to copy.
+fn leave<E>(edit editor: Editor, print: fn(Str) fails E) {
+  if not editor.sequence.slots.is_empty() { _ = run_line(edit editor, "export", print) }
 }
 
 fn run_prompt(edit editor: Editor) {
@@ -96,7 +102,7 @@ fn run_prompt(edit editor: Editor) {
 
     match typed {
       :text(text) => for line in text.lines() {
-        if run_line(edit editor, line) is :quit { return }
+        if run_line(edit editor, line, reply => Console.print(reply)) is :quit { return }
       }
       :interrupted => {}
       :eof => return
@@ -104,9 +110,31 @@ fn run_prompt(edit editor: Editor) {
   }
 }
 
-// What was typed is kept nowhere else, so it's printed for the observer to copy.
-fn leave(edit editor: Editor) {
-  if not editor.sequence.slots.is_empty() { _ = run_line(edit editor, "export") }
+// Without the prompt, Ctrl-C also ends a program that's reading the replies, such as tee. They then
+// go to the terminal, so that the sequence isn't lost with the log.
+fn print_or_show(edit has_warned: Bool, reply: Str) {
+  io.write_stdout("{reply}\n") catch lost {
+    terminal.take_over_output(() => {
+      if not has_warned {
+        Console.print("The output has stopped, so replies are only shown here.")
+      }
+
+      has_warned = true
+      Console.print(reply)
+    }) catch _ {
+      fail lost
+    }
+  }
+}
+
+// Reads what's typed at a terminal that can't have the prompt, where Ctrl-C is always a signal.
+fn run_without_prompt(edit editor: Editor) -> u8 {
+  var has_warned = false
+  sockets.ignore_signals([:int], () => {
+    exit_code = run_plain_lines(edit editor, reply => print_or_show(edit has_warned, reply))
+    leave(edit editor, reply => print_or_show(edit has_warned, reply))
+    exit_code
+  })
 }
 
 // Ctrl-C is a key while the prompt waits for a line. At other times it's a signal, which would end
@@ -116,14 +144,10 @@ fn run_at_terminal(edit editor: Editor) -> u8 {
     // This has to be the inner one, or `terminal.prompt` would get the signal first.
     sockets.ignore_signals([:int], () => {
       run_prompt(edit editor)
-      leave(edit editor)
+      leave(edit editor, reply => Console.print(reply))
     })
   }) catch terminal.NoTerminal(_) {
-    return sockets.ignore_signals([:int], () => {
-      exit_code = run_plain_lines(edit editor)
-      leave(edit editor)
-      exit_code
-    })
+    return run_without_prompt(edit editor)
   }
 
   0
@@ -131,7 +155,15 @@ fn run_at_terminal(edit editor: Editor) -> u8 {
 
 fn run_session(edit editor: Editor) -> u8 {
   Console.print(editor.overview())
-  if not Terminal.is_terminal(:input) { return run_plain_lines(edit editor) }
+  if not Terminal.is_terminal(:input) {
+    return run_plain_lines(edit editor, reply => Console.print(reply))
+  }
+
+  if not Terminal.is_terminal(:output) {
+    Console.print("Type help for the commands.")
+    _ = run_without_prompt(edit editor)
+    return 0
+  }
 
   Console.print("Type help for the commands. Tab completes a target's name.")
   run_at_terminal(edit editor)

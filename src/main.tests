@@ -363,3 +363,22 @@ test "what's printed on leaving makes the same sequence in a new editor" with sc
     expect screen(editor).contains(again.stdout.trim_end().lines().last_items(4).join("\n"))
   })
 }
+
+test "with its output piped, the editor draws nothing and prints plain replies" with scenarios {
+  at_kitt_peak(() => {
+    editor = start_command(january, has_piped_output: true, has_terminal: true)
+    editor.type_text("add ngc7331 V 3 10m\rdelete 2\rquit\r")
+    expect editor.wait_for_exit(1s) == 0
+    expect editor.terminal_output() == ""
+    expect editor.stdout() == heading + """
+      The sequence is empty.
+      Type help for the commands.
+      #  Start     End       Target    Filter  Count  Length  Airmass  Limit
+      1  19:04:32  19:35:12  NGC 7331  V           3    600s    1.427  2.000
+      10h 25m 58s left before twilight.
+      Refused: the sequence has no number 2.
+      # {heading}add NGC 7331 V 3 600 under 2.000
+
+      """
+  })
+}

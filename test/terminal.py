@@ -7,6 +7,7 @@ import os
 import pty
 import select
 import signal
+import time
 
 EXAMPLE = os.path.join(os.path.dirname(os.path.abspath(__file__)), "..", "example")
 EDITOR = '"$PROGRAM" "$EXAMPLE/site.json" "$EXAMPLE/catalog.csv" --date 2027-01-07'
@@ -59,5 +60,23 @@ def tables_start_at_the_left_edge(keys):
     assert log[-10:] == [ADD_M31] * 10, log
 
 
+def control_c_keeps_the_sequence(pipeline, is_logged):
+    session = Session(pipeline)
+    session.press(b"add M31 V 1 60\r", b"left before twilight.")
+    session.press(b"delete 1", b"delete 1")
+    session.press(b"\x03", b"^C")
+    time.sleep(1)  # A reply that tee took just before it ended would be lost with it.
+    session.press(b"add M33 V 1 60\r", b"2  19:05:52  19:06:52  M33")
+    screen, log = session.leave(b"\x04")
+
+    exported = [ADD_M31, b"add M33 V 1 60 under 2.000"]
+    assert screen[screen.index(ADD_M31):][:2] == exported, screen
+    assert (log[-2:] == exported) == is_logged, log
+    assert sum(b"only shown here" in row for row in screen) == (0 if is_logged else 1), screen
+
+
 tables_start_at_the_left_edge(b"quit\r")
 tables_start_at_the_left_edge(b"\x04")
+control_c_keeps_the_sequence("| tee -i log", is_logged=True)
+control_c_keeps_the_sequence("| tee log", is_logged=False)
+control_c_keeps_the_sequence("2>&1 | tee log", is_logged=False)
