@@ -1,7 +1,7 @@
 #!/usr/bin/env python3
-"""Types at the built program, $PROGRAM, on a real terminal whose output goes through `tee log`.
+"""Types at the built program, $PROGRAM, on a real terminal.
 
-The simulated terminal has no second program writing to it, so it can't show what happens here.
+This shows what the simulated one can't: a second program that writes to it, and real sizes.
 """
 import os
 import pty
@@ -10,19 +10,20 @@ import signal
 import time
 
 EXAMPLE = os.path.join(os.path.dirname(os.path.abspath(__file__)), "..", "example")
-EDITOR = '"$PROGRAM" "$EXAMPLE/site.json" "$EXAMPLE/catalog.csv" --date 2027-01-07'
+EDITOR = '"$PROGRAM" "$EXAMPLE/site.json" "$CATALOG" --date 2027-01-07'
 ADD_M31 = b"add M31 V 1 60 under 2.000"
 
 
 class Session:
-    def __init__(self, pipeline):
+    def __init__(self, pipeline, catalog=os.path.join(EXAMPLE, "catalog.csv")):
         self.screen = b""
         self.pid, self.terminal = pty.fork()
         if self.pid == 0:
             signal.signal(signal.SIGINT, signal.SIG_DFL)
             # The trap keeps the shell alive at Ctrl-C, as an interactive one would be.
             script = f'trap : INT; {EDITOR} {pipeline}; echo "exit ${{PIPESTATUS[0]}}."'
-            os.execvpe("bash", ["bash", "-c", script], {**os.environ, "TERM": "xterm", "EXAMPLE": EXAMPLE})
+            os.environ.update(TERM="xterm", EXAMPLE=EXAMPLE, CATALOG=catalog)
+            os.execvp("bash", ["bash", "-c", script])
         self.press(b"", b"Type help")
 
     def press(self, keys, expected):
@@ -34,19 +35,23 @@ class Session:
             self.screen += os.read(self.terminal, 65536)
 
     def leave(self, keys):
-        """Returns the lines of the screen and of the log."""
+        """Returns the lines of the screen."""
         self.press(keys, b"exit 0.")
         os.waitpid(self.pid, 0)
         os.close(self.terminal)
-        with open("log", "rb") as log:
-            return self.screen.split(b"\r\n"), log.read().split(b"\n")[:-1]
+        return self.screen.split(b"\r\n")
+
+
+def read_log():
+    with open("log", "rb") as log:
+        return log.read().split(b"\n")[:-1]
 
 
 def tables_start_at_the_left_edge(keys):
     session = Session("| tee log")
     for _ in range(10):
         session.press(b"add M31 V 1 60\r", b"left before twilight.")
-    screen, log = session.leave(keys)
+    screen, log = session.leave(keys), read_log()
 
     # A line feed with no carriage return would leave the cursor in its column.
     assert not any(b"\n" in row for row in screen), "a line doesn't start at the left edge"
@@ -67,7 +72,7 @@ def control_c_keeps_the_sequence(pipeline, is_logged):
     session.press(b"\x03", b"^C")
     time.sleep(1)  # A reply that tee took just before it ended would be lost with it.
     session.press(b"add M33 V 1 60\r", b"2  19:05:52  19:06:52  M33")
-    screen, log = session.leave(b"\x04")
+    screen, log = session.leave(b"\x04"), read_log()
 
     exported = [ADD_M31, b"add M33 V 1 60 under 2.000"]
     assert screen[screen.index(ADD_M31):][:2] == exported, screen
@@ -75,8 +80,20 @@ def control_c_keeps_the_sequence(pipeline, is_logged):
     assert sum(b"only shown here" in row for row in screen) == (0 if is_logged else 1), screen
 
 
+def tab_and_leaving_with_200_000_targets():
+    with open("large.csv", "w") as catalog:
+        catalog.write("name,ra,dec\n")
+        catalog.writelines(f"HD {number},01:00,+40:00\n" for number in range(1_000_000, 1_200_000))
+
+    session = Session("", "large.csv")
+    session.press(b"", b">")
+    session.press(b"add hd\t199999 V 1 60\r", b"left before twilight.")
+    assert b"add HD 1199999 V 1 60 under 2.000" in session.leave(b"\x04")
+
+
 tables_start_at_the_left_edge(b"quit\r")
 tables_start_at_the_left_edge(b"\x04")
 control_c_keeps_the_sequence("| tee -i log", is_logged=True)
 control_c_keeps_the_sequence("| tee log", is_logged=False)
 control_c_keeps_the_sequence("2>&1 | tee log", is_logged=False)
+tab_and_leaving_with_200_000_targets()
