@@ -78,9 +78,9 @@ accepted, and shows only as a dusk at the wrong time.
 - An exact name finds its own target in the catalog. Any other name finds a target just when it's the
   same name as that one's and no other's, so the editor never picks one of two. A search for such a
   name gives its target first.
-- Tab's list of targets has at most 20 names. If they share a beginning that's longer than what was
-  typed, so does every match that was found. Finding the matches, and that the prompt fills in no more
-  than the list shares, are only tested.
+- The step that shortens Tab's list leaves at most 20 names. If they share a beginning that's longer
+  than what was typed, so does every match that it was given. That it's given all the matches, and
+  that the prompt fills in no more than the list shares, are only tested.
 - The prompt, with its Tab and history, is only used when the output is a terminal.
 - The stretches that are worked out for `find` are exactly the seconds of the night at which a target
   is under the limit that they're given.
