@@ -1,21 +1,24 @@
 # Notes
 
 ## Open questions
-- **Should a dumb terminal exit with 0 after a refusal?** It exits with 1, as piped commands do.
-  Any other terminal exits with 0, and so does any terminal whose output goes to a pipe or a file.
+None.
 
 ## Rules that must always hold
 1. My first exposure starts at dusk, and each later one starts exactly one readout gap after the one
    before it ends, so none overlap.
 2. Every exposure stays under its airmass limit from its first second to its last.
 3. My last exposure ends before morning twilight.
-4. An edit that's refused leaves my sequence exactly as it was.
+4. A command that's refused leaves my sequence and my waiting list exactly as they were.
 5. An edit that keeps these rules is accepted, and does what I asked and nothing else.
 6. The worst airmass that I'm shown is the worst of the whole exposure.
 7. I never get a target that I didn't name.
 8. Tab never fills in anything that rules out a target that matched what I'd typed.
-9. What's printed when I leave a terminal, given to a new editor for the same site, catalog and
-   night, makes exactly the sequence that I left.
+9. What's exported, or printed when I leave a terminal, given to a new editor for the same site,
+   catalog and night, makes exactly the sequence and the waiting list that I had.
+10. `plan` never leaves an exposure waiting that some valid result would place along with all the
+    higher ones that it placed.
+11. `plan` loses, repeats and alters nothing. Each exposure ends up in just one of the two lists, and
+    those that I'd already sequenced keep their order.
 
 ## Other rules
 - There's a readout between the frames of one exposure, so 3 frames of 60 s with a gap of 10 s take
@@ -46,11 +49,24 @@
   however many they are. Otherwise the line stays, and it lists at most 20, with the best first.
 - Once a line has a whole name and a filter, Tab only offers names that begin with both. If filling
   those in would rule out another match, the line stays, and that match is listed after them.
+- `want` is read, checked and completed as `add` is, and allows repeats. It's refused if 16 are
+  waiting, or if there's no second tonight at which the exposure could start.
+- "Can start" gives every stretch of seconds at which an exposure could start, stay under its limit
+  and end before twilight, whatever else is planned.
+- Of all valid results, `plan` takes those that place waiting number 1 if any does, then number 2, and
+  so on. Then it takes the lowest total of the Airmass column, as printed. Then, at the first position
+  where two differ, one that was already in the sequence wins, or else the higher on the waiting list.
+- `plan` is refused if nothing is waiting, if the sequence has more than 100 exposures, or if nothing
+  can be placed. Otherwise it gives the exact answer inside 10 seconds.
+- What `plan` doesn't place goes on waiting, in its order. `delete` doesn't send an exposure back.
+- `want`, `unwant` and `plan` always print the waiting list, and `show` and `export` do if anything is
+  waiting. `add`, `insert`, `move` and `delete` neither change nor print it.
 - Blank lines and lines that begin with # are skipped. Each line of a paste is a command of its own.
 - Refusals go to standard output with the other replies, and later lines still run.
 - At a terminal, Ctrl-C drops the line that's being typed. It never ends the editor, or stops a
   command or a paste that's already running. History lasts for one session.
-- At any terminal, `quit` and Ctrl-D ask nothing. Unless the sequence is empty, they first print what
+- At any terminal, `quit` and Ctrl-D ask nothing. Unless both lists are empty, they first print what
   `export` would, even straight after an export. With piped commands they print nothing.
+- Leaving a terminal of any kind, a dumb one included, exits with 0, even after a refusal.
 - When the output goes through another program, such as tee, every line starts at the screen's left
   edge, and that program gets the replies as plain text.
