@@ -128,18 +128,17 @@ fn print_or_show(edit has_warned: Bool, reply: Str) {
 }
 
 // Reads what's typed at a terminal that can't have the prompt, where Ctrl-C is always a signal.
-fn run_without_prompt(edit editor: Editor) -> u8 {
+fn run_without_prompt(edit editor: Editor) {
   var has_warned = false
   sockets.ignore_signals([:int], () => {
-    exit_code = run_plain_lines(edit editor, reply => print_or_show(edit has_warned, reply))
+    _ = run_plain_lines(edit editor, reply => print_or_show(edit has_warned, reply))
     leave(edit editor, reply => print_or_show(edit has_warned, reply))
-    exit_code
   })
 }
 
 // Ctrl-C is a key while the prompt waits for a line. At other times it's a signal, which would end
 // the editor and lose the sequence.
-fn run_at_terminal(edit editor: Editor) -> u8 {
+fn run_at_terminal(edit editor: Editor) {
   terminal.prompt(screen => with screen_io.ScreenIo = screen {
     // This has to be the inner one, or `terminal.prompt` would get the signal first.
     sockets.ignore_signals([:int], () => {
@@ -147,10 +146,8 @@ fn run_at_terminal(edit editor: Editor) -> u8 {
       leave(edit editor, reply => Console.print(reply))
     })
   }) catch terminal.NoTerminal(_) {
-    return run_without_prompt(edit editor)
+    run_without_prompt(edit editor)
   }
-
-  0
 }
 
 fn run_session(edit editor: Editor) -> u8 {
@@ -159,14 +156,15 @@ fn run_session(edit editor: Editor) -> u8 {
     return run_plain_lines(edit editor, reply => Console.print(reply))
   }
 
-  if not Terminal.is_terminal(:output) {
+  if Terminal.is_terminal(:output) {
+    Console.print("Type help for the commands. Tab completes a target's name.")
+    run_at_terminal(edit editor)
+  } else {
     Console.print("Type help for the commands.")
-    _ = run_without_prompt(edit editor)
-    return 0
+    run_without_prompt(edit editor)
   }
 
-  Console.print("Type help for the commands. Tab completes a target's name.")
-  run_at_terminal(edit editor)
+  0
 }
 
 fn give_up(reason: Str) -> u8 { io.report(2, "nightseq: {system.unquoted_line(reason)}") }

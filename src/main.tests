@@ -296,7 +296,7 @@ test "at any terminal, the sequence lasts until the observer quits" with scenari
     last_row = rows.last_where(row => row.contains("M33     V")) else panic("it was shown")
     expect last_row.starts_with("{session.count(keys => keys is :add) + 2}  ")
     editor.type_text("quit\r")
-    expect editor.wait_for_exit(1s) is not none
+    expect editor.wait_for_exit(1s) == 0
   })
 }
 
@@ -330,7 +330,7 @@ test "leaving any terminal prints the sequence as export would" with scenarios {
 
     (exit_code, printed) = leave_by(editor, keys, term)
     expect printed == ["# {heading.trim_end()}", "add NGC 7331 V 3 600 under 2.000"]
-    expect exit_code == if term == "dumb" { 1 } else { 0 }
+    expect exit_code == 0
   })
 }
 
