@@ -11,6 +11,8 @@ pub table Verb | operands: Str        | purpose: Str {
   insert       | "N {exposure_usage}" | "insert one before number N"
   move         | "N M"                | "make number N number M"
   delete       | "N"                  | "delete number N"
+  want         | exposure_usage       | "put an exposure on the waiting list"
+  unwant       | "N"                  | "take number N off the waiting list"
   show         | ""                   | "print the sequence"
   export       | ""                   | "print it as add commands"
   find         | "[NAME]"             | "say when targets are up"
@@ -29,6 +31,8 @@ pub type Command =
   | insert(at: Size, Request)
   | move(from: Size, to: Size)
   | delete(at: Size)
+  | want(Request)
+  | unwant(at: Size)
   | show
   | export
   | find(Text)
@@ -99,6 +103,8 @@ pub fn parse(line: Str) -> Command? {
     (:insert, [at, ..]) => :insert(index(at), request(verb, operands[1..]))
     (:move, [from, to]) => :move(index(from), index(to))
     (:delete, [at]) => :delete(index(at))
+    (:want, _) => :want(request(verb, operands))
+    (:unwant, [at]) => :unwant(index(at))
     (:show, []) => :show
     (:export, []) => :export
     (:find, _) => :find(operands.join(" "))

@@ -8,6 +8,8 @@ test "each command is read, with numbers turned into indexes" {
   expect parse("insert 1 61 Cyg V 3 5s") == :insert(0, wish("61 Cyg", 5))
   expect parse("move 3 1") == :move(2, 0)
   expect parse("delete 1") == :delete(0)
+  expect parse("want NGC 891 V 3 1m30s under 1.5") == :want(wish("NGC 891", 90, 1.5))
+  expect parse("unwant 2") == :unwant(1)
   expect parse("find ori neb") == :find("ori neb")
   expect parse("show") == :show and parse("help") == :help and parse("quit") == :quit
 }
@@ -19,6 +21,8 @@ test "a command with the wrong words is refused" {
   expect parse(each("add", "add M31 3 120", "add V 3 120 under 2")) fails Mistake.usage(:add)
   expect parse(each("insert", "insert 1")) fails Mistake.usage(:insert)
   expect parse(each("delete", "delete 1 2")) fails Mistake.usage(:delete)
+  expect parse(each("want", "want M31 3 120")) fails Mistake.usage(:want)
+  expect parse(each("unwant", "unwant 1 2")) fails Mistake.usage(:unwant)
   expect parse(each("move 1", "move 1 2 3")) fails Mistake.usage(:move)
 }
 
@@ -55,6 +59,7 @@ type Number = Int where 1 <= it <= 86_400
 test "any exposure's number is read as the index before it" (first: Number, second: Number) {
   expect parse("move {first} {second}") == :move(first - 1, second - 1)
   expect parse("delete {first}") == :delete(first - 1)
+  expect parse("unwant {first}") == :unwant(first - 1)
   expect parse("insert {first} {second} Cyg V 3 5") == :insert(first - 1, wish("{second} Cyg", 5))
 }
 

@@ -16,9 +16,9 @@ fn next_word(text: Str, start: Size) -> Size? {
 // A name can have spaces, so it runs from here to the cursor.
 fn target_start(text: Str, verb: Verb, operands_start: Size) -> Size? {
   match verb {
-    :add | :find => operands_start
+    :add | :want | :find => operands_start
     :insert => next_word(text, operands_start)
-    :move | :delete | :show | :export | :help | :quit => none
+    :move | :delete | :unwant | :show | :export | :help | :quit => none
   }
 }
 

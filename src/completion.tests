@@ -10,12 +10,14 @@ fn completed(typed: Str) -> List<Text> {
 
 test "the first word completes to a command" {
   expect completed(" in") == [" insert "]
+  expect completed("w") == ["want "] and completed("un") == ["unwant "]
   expect completed("").size == Verb.all.size
 }
 
 test "a target completes from a partial or abbreviated name, best first" {
   expect completed("add m8") == ["add M81 ", "add M82 "]
   expect completed("insert  12 ori neb") == ["insert  12 Orion Nebula "]
+  expect completed("want orineb") == ["want Orion Nebula "]
   expect completed("show\nfind whirl") == ["show\nfind Whirlpool Galaxy "]
 }
 
@@ -24,6 +26,7 @@ test "the 20 best matches are offered" {
 }
 
 test "nothing is offered where no target belongs" {
+  expect completed("unwant 1").is_empty()
   expect completed(each("insert 1", "delete 1", "move 1 ", "look m", "add M31 V 3")).is_empty()
 }
 
@@ -37,7 +40,7 @@ test "a filter isn't taken for part of the name before it" {
 }
 
 test "once a line has its target and filter, Tab loses nothing that was typed" {
-  (verb, rest) = (each("add", "insert 2"), each("", " ", " 1", " 3 1"))
+  (verb, rest) = (each("add", "insert 2", "want"), each("", " ", " 1", " 3 1"))
   for target in targets().search("", 100) {
     for filter in kitt_peak().filters {
       typed = "{verb} {target.name} {filter}{rest}"

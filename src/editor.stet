@@ -1,4 +1,4 @@
-// Carries out the observer's commands on one night's sequence.
+// Carries out the observer's commands on one night's sequence and waiting list.
 import unicode
 import ./catalog { Catalog }
 import ./command { Command, Request, Verb }
@@ -9,13 +9,16 @@ import ./sky
 
 const max_suggestions = 3
 const max_found = 20
+const max_waiting = 16
 
 pub type Editor {
   pub readonly site: Site,
   pub readonly catalog: Catalog,
   pub readonly sequence: Sequence,
+  pub readonly waiting: List<Exposure>,  // The most important is first.
   report: Report,
 }
+  claim @waiting.size <= max_waiting
   claim is_for_site(@sequence, @site)
   // Times are printed for the night that was planned.
   claim identical(@report.night, @sequence.night)
@@ -35,12 +38,14 @@ pub fn Editor.new(take site: Site, take catalog: Catalog, take sequence: Sequenc
   proved require is_for_site(sequence, site)
 
   report = Report(sequence.night, site.clocks())
-  Editor { site, catalog, sequence, report }
+  Editor { site, catalog, sequence, waiting: [], report }
 }
 
 pub fn Editor.overview(self) -> Text {
   "{@report.heading(@site.name)}\n{@report.listing(@sequence)}"
 }
+
+fn Editor.waiting_list(self) -> Text { @report.waiting_list(@waiting, @sequence.gap) }
 
 fn Editor.help(self) -> Text {
   unicode.format_table(Verb.all.map(verb => [verb.usage(), Text(verb.purpose)]), [])
@@ -97,6 +102,34 @@ fn Editor.find(self, typed: Str) -> Text {
   if found.size > max_found { "{listing}\nThere are more. Type more of the name." } else { listing }
 }
 
+// Replies with the waiting list.
+fn Editor.want(edit self, request: Request) -> Text {
+  exposure = @exposure(request)
+  if @waiting.size >= max_waiting {
+    fail Refused { reason: "the waiting list is full, with {max_waiting} exposures." }
+  }
+
+  if exposure.start_times(@sequence.night, @sequence.gap).is_empty() {
+    fail Refused {
+      reason: "there's no time tonight at which {exposure.target.name} could start, "
+        + "stay under {exposure.limit} and end before twilight.",
+    }
+  }
+
+  @waiting.push(exposure)
+  @waiting_list()
+}
+
+// Replies with the waiting list.
+fn Editor.unwant(edit self, at: Size) -> Text {
+  if at >= @waiting.size {
+    fail Refused { reason: "the waiting list has no number {at + 1}." }
+  }
+
+  _ = @waiting.remove(at)
+  @waiting_list()
+}
+
 // Typed into a new editor, these lines make the sequence again.
 fn Editor.export(self) -> Text {
   lines = @sequence.exposures().map(exposure => command.to_add(exposure))
@@ -113,22 +146,26 @@ spec fn Editor.typed_edit(self, wanted: Command) -> Edit? {
     :insert(at, request) => :insert(at, try @requested(request))
     :move(from, to) => :move(from, to)
     :delete(at) => :delete(at)
-    :show | :export | :find(_) | :help | :quit => none
+    :want(_) | :unwant(_) | :show | :export | :find(_) | :help | :quit => none
   }
 }
 
 // Runs one typed line, or fails with Refused.
 pub fn Editor.run(edit self, line: Str) -> Reply {
   claim if fails { identical(self, old self) }
-  claim identical(self, Editor { ..old self, sequence: @sequence })
+  claim identical(self, Editor { ..old self, sequence: @sequence, waiting: @waiting })
   claim identical(@sequence.night, old @sequence.night) and @sequence.gap == old @sequence.gap
   claim if command.parse(line) fails _ { fails }
   claim if command.parse(line) returns none { succeeds and identical(self, old self) }
   claim if command.parse(line) returns some(wanted) {
     if only_reads(wanted) {
       succeeds and identical(self, old self)
+    } else if wanted is :want(_) | :unwant(_) {
+      identical(@sequence, old @sequence)
     } else if (old self).typed_edit(wanted) is some(change) and (old @sequence).allows(change) {
-      succeeds and identical(@sequence.exposures(), edited(old @sequence.exposures(), change))
+      succeeds
+        and identical(@sequence.exposures(), edited(old @sequence.exposures(), change))
+        and identical(@waiting, old @waiting)
     } else {
       fails
     }
@@ -136,7 +173,9 @@ pub fn Editor.run(edit self, line: Str) -> Reply {
 
   // The table that answers an edit is of the sequence as it now is.
   claim if command.parse(line) returns some(wanted) {
-    if succeeds and not only_reads(wanted) { result == :text(@report.listing(@sequence)) }
+    if succeeds and wanted is :add(_) | :insert(_, _) | :move(_, _) | :delete(_) {
+      result == :text(@report.listing(@sequence))
+    }
   }
 
   parsed = command.parse(line) catch mistake { fail Refused { reason: mistake.message() } }
@@ -146,6 +185,8 @@ pub fn Editor.run(edit self, line: Str) -> Reply {
     :insert(at, request) => :insert(at, @exposure(request))
     :move(from, to) => :move(from, to)
     :delete(at) => :delete(at)
+    :want(request) => return :text(@want(request))
+    :unwant(at) => return :text(@unwant(at))
     :show => return :text(@overview())
     :export => return :text(@export())
     :find(typed) => return :text(@find(typed))

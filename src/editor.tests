@@ -147,3 +147,49 @@ test "cutting the overrun that's printed is just enough, wherever the exposure g
   expect editor.reply("{insert} {length - overrun.seconds() + 1}").ends_with("00m 01s too long.")
   expect editor.reply("{insert} {length - overrun.seconds()}").ends_with("left before twilight.")
 }
+
+test "want and unwant reply with the waiting list, and leave the sequence alone" {
+  var editor = editor_after(["add M33 V 1 60", "want m31 V 23 10m"])
+  expect editor.reply("want Vega V 1 60 under 20") == """
+    Waiting:
+    #  Target  Filter  Count  Length   Limit  Can start
+    1  M31     V          23    600s   2.000  19:04:32 to 19:08:29
+    2  Vega    V           1     60s  20.000  19:04:32 to 19:34:23, 04:12:13 to 06:00:09
+    """
+  expect editor.reply("unwant 1").lines()[2].starts_with("1  Vega ")
+  expect editor.reply("unwant 1") == "Nothing is waiting."
+  expect editor.summary() == ["M33 V 1 60 2.000"]
+}
+
+test "a refused want or unwant is explained, and changes neither list" {
+  var editor = editor_after(["add M33 V 1 60", "want M51 V 6 600"])
+  before = copy editor
+  for (line, reason) in [
+    ("unwant 2", "the waiting list has no number 2."),
+    ("unwant 0", "'0' isn't an exposure's number."),
+    ("want M15 V 1 60", "there's no time tonight at which M15 could start, stay under 2.000 and "),
+    ("want M31 V 24 600", "there's no time tonight at which M31 "),
+    ("want Polaris V 11 1h", "there's no time tonight at which Polaris "),
+    ("want M31 X 1 60", "'X' isn't one of the filters"),
+    ("want Whirl V 1 60", "the catalog has no 'Whirl'. Did you mean Whirlpool Galaxy?"),
+  ] {
+    expect editor.reply(line).starts_with(reason)
+    expect editor.waiting == before.waiting and editor.sequence.slots == before.sequence.slots
+  }
+}
+
+test "16 exposures can wait, repeats included, and no more" {
+  var editor = editor_after([])
+  for _ in 0..16 { _ = editor.run("want M31 V 1 60") }
+  expect editor.reply("want M33 V 1 60") == "the waiting list is full, with 16 exposures."
+  expect editor.reply("unwant 16").lines().size == 17
+  expect editor.reply("want M33 V 1 60").lines()[17].starts_with("16  M33 ")
+}
+
+test "an edit of the sequence neither changes nor prints the waiting list" {
+  var editor = editor_after(["want M51 V 6 600"])
+  before = copy editor.waiting
+  for line in ["add M31 V 1 60", "insert 1 M33 V 1 60", "move 1 2", "delete 1"] {
+    expect editor.reply(line).ends_with("left before twilight.") and editor.waiting == before
+  }
+}

@@ -1,9 +1,9 @@
 // What the editor prints, with times by the site's clocks.
 import unicode
 import zone
-import ./airmass
+import ./airmass { Window }
 import ./night { Night }
-import ./sequence { Exposure, Refusal, Sequence, Target }
+import ./sequence { Exposure, Gap, Refusal, Sequence, Target }
 
 pub type Report { pub readonly night: Night, clocks: zone.Zone }
 
@@ -58,13 +58,37 @@ pub fn Report.listing(self, sequence: Sequence) -> Text {
     + "{span(@night.dawn - last.end)} left before twilight."
 }
 
+fn Report.stretches(self, windows: [Window]) -> Text {
+  windows.map(window => "{@time(window.first)} to {@time(window.last)}").join(", ")
+}
+
+const waiting_columns: List<Column> = [:number, :target, :filter, :count, :length, :limit]
+
+pub fn Report.waiting_list(self, waiting: [Exposure], gap: Gap) -> Text {
+  if waiting.is_empty() { return "Nothing is waiting." }
+
+  var rows: List<List<Text>> = [waiting_columns.map(column => Text(column.title)) + ["Can start"]]
+  for index, exposure in waiting {
+    rows.push([
+      "{index + 1}",
+      exposure.target.name,
+      exposure.filter,
+      "{exposure.count}",
+      "{exposure.length}s",
+      "{exposure.limit}",
+      @stretches(exposure.start_times(@night, gap)),
+    ])
+  }
+
+  "Waiting:\n" + unicode.format_table(rows, waiting_columns.map(column => column.align)).trim_end()
+}
+
 // Lists the times at which each target is under the limit.
 pub fn Report.visibility(self, targets: [Target], limit: airmass.Limit) -> Text {
   var rows: List<List<Text>> = [["Target", "Under airmass {limit}"]]
   for target in targets {
     times = airmass.windows(limit, @night.track(target.j2000), @night.dawn)
-      .map(window => "{@time(window.first)} to {@time(window.last)}")
-    rows.push([target.name, if times.is_empty() { "not tonight" } else { times.join(", ") }])
+    rows.push([target.name, if times.is_empty() { "not tonight" } else { @stretches(times) }])
   }
 
   unicode.format_table(rows, []).trim_end()

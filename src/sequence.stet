@@ -1,5 +1,5 @@
 // A night's exposures, back to back from dusk. Only this module can make or change a Sequence.
-import ./airmass { Airmass }
+import ./airmass { Airmass, Window }
 import ./night { Night, Second, day_seconds }
 import ./sky
 
@@ -74,6 +74,19 @@ spec fn fits_at(exposure: Exposure, start: Int, night: Night, gap: Gap) -> Bool 
 
 spec fn fits(exposures: [Exposure], night: Night, gap: Gap) -> Bool {
   every i, exposure in exposures { fits_at(exposure, start_of(exposures, i, gap), night, gap) }
+}
+
+// Returns each stretch of seconds at which the exposure could start, whatever else is planned.
+pub fn Exposure.start_times(self, night: Night, gap: Gap) -> List<Window> {
+  span = @with_readouts(gap) - gap
+  var starts = List<Window>()
+  for window in airmass.windows(@limit, night.track(@target.j2000), night.dawn) {
+    if window.last - span >= window.first {
+      starts.push(Window { ..window, last: window.last - span })
+    }
+  }
+
+  starts
 }
 
 // Lays the exposures out from dusk, or fails with the first one that doesn't fit.

@@ -128,3 +128,24 @@ test "edits are accepted, refused and timed as in a plain model" (steps: List<St
     expect sequence.times() == model_times(model)
   }
 }
+
+test "an exposure can start at just the seconds from which it would be accepted" {
+  // Under the lax limit it's up all night, and under the other it rises and sets.
+  exposure = frames(:rising, 3, 600, each(2.0, 9.0))
+  [window] = exposure.start_times(equator_night(), 10) else panic("it's up once")
+  for start in [window.first - 1, window.first, window.last, window.last + 1] {
+    if start < 0 { continue }
+    filler: List<Exposure> = if start == 0 { [] } else { [frames(:rising, 1, start - 10, 99.0)] }
+    if window.first <= start <= window.last {
+      expect planned(filler + [exposure]).slots.last()?.start == start
+    } else {
+      expect planned(filler + [exposure]) fails _
+    }
+  }
+}
+
+test "an exposure that only just fits has one second to start at" {
+  starts = frames(:rising, 1, 35_999, 9.0).start_times(equator_night(), 10)
+  expect starts == [Window { first: 0, last: 0 }]
+  expect frames(:rising, each(1, 86_400), 36_000, 9.0).start_times(equator_night(), 10).is_empty()
+}
