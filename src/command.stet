@@ -13,8 +13,8 @@ pub table Verb | operands: Str        | purpose: Str {
   delete       | "N"                  | "delete number N"
   want         | exposure_usage       | "put an exposure on the waiting list"
   unwant       | "N"                  | "take number N off the waiting list"
-  show         | ""                   | "print the sequence"
-  export       | ""                   | "print it as add commands"
+  show         | ""                   | "print the sequence and what's waiting"
+  export       | ""                   | "print them as add and want commands"
   find         | "[NAME]"             | "say when targets are up"
   help         | ""                   | "list the commands"
   quit         | ""                   | "leave the editor"
@@ -114,8 +114,8 @@ pub fn parse(line: Str) -> Command? {
   }
 }
 
-// Returns the line that adds this exposure.
-pub fn to_add(exposure: Exposure) -> Text {
-  "add {exposure.target.name} {exposure.filter} {exposure.count} {exposure.length} "
+// Returns the `add` or `want` line for this exposure.
+pub fn line_for(verb: Verb, exposure: Exposure) -> Text {
+  "{verb.name} {exposure.target.name} {exposure.filter} {exposure.count} {exposure.length} "
     + "under {exposure.limit}"
 }

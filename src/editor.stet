@@ -42,8 +42,11 @@ pub fn Editor.new(take site: Site, take catalog: Catalog, take sequence: Sequenc
 }
 
 pub fn Editor.overview(self) -> Text {
-  "{@report.heading(@site.name)}\n{@report.listing(@sequence)}"
+  planned = "{@report.heading(@site.name)}\n{@report.listing(@sequence)}"
+  if @waiting.is_empty() { planned } else { "{planned}\n{@waiting_list()}" }
 }
+
+pub fn Editor.is_empty(self) -> Bool { @sequence.slots.is_empty() and @waiting.is_empty() }
 
 fn Editor.waiting_list(self) -> Text { @report.waiting_list(@waiting, @sequence.gap) }
 
@@ -130,10 +133,11 @@ fn Editor.unwant(edit self, at: Size) -> Text {
   @waiting_list()
 }
 
-// Typed into a new editor, these lines make the sequence again.
+// Typed into a new editor, these lines make both lists again.
 fn Editor.export(self) -> Text {
-  lines = @sequence.exposures().map(exposure => command.to_add(exposure))
-  (["# {@report.heading(@site.name)}"] + lines).join("\n")
+  adds = @sequence.exposures().map(exposure => command.line_for(:add, exposure))
+  wants = @waiting.map(exposure => command.line_for(:want, exposure))
+  (["# {@report.heading(@site.name)}"] + adds + wants).join("\n")
 }
 
 spec fn only_reads(wanted: Command) -> Bool { wanted is :show | :export | :find(_) | :help | :quit }

@@ -107,6 +107,8 @@ type Step =
   | insert(at: Position, name: u8, filter: u8, count: Few, length: Few, limit: airmass.Limit?)
   | move(from: Position, to: Position)
   | delete(at: Position)
+  | want(name: u8, filter: u8, count: Few, length: Few, limit: airmass.Limit?)
+  | unwant(at: Position)
 
 type Steps = List<Step> where it.size <= 12
 
@@ -118,19 +120,23 @@ fn Step.line(self, site: Site) -> Text {
         + (limit.map(airmass => " under {airmass}") else "")
     :move(from, to) => "move {from} {to}"
     :delete(at) => "delete {at}"
+    :want(name, filter, count, length, limit) =>
+      Step.insert(1, name, filter, count, length, limit).line(site).replace("insert 1", "want")
+    :unwant(at) => "unwant {at}"
   }
 }
 
-test "whatever edits made a sequence, its export makes it again" (steps: Steps) {
+test "whatever commands made the two lists, their export makes them again" (steps: Steps) {
   observatory = Site { ..kitt_peak(), filters: ["V", "v", "under", "60"] }
   listed = catalog.parse(catalog_of(awkward_names))
   var fresh = Editor(observatory, listed, Sequence(night_of(observatory), 20, []))
   var editor = copy fresh
   _ = editor.run("add MU Cep under 1 60")
+  _ = editor.run("want mu Cep 60 1 60")
   for step in steps { _ = editor.reply(step.line(observatory)) }
 
   for line in editor.reply("export").lines() { _ = fresh.run(line) }
-  expect fresh.sequence.slots == editor.sequence.slots
+  expect fresh.sequence.slots == editor.sequence.slots and fresh.waiting == editor.waiting
 }
 
 test "an overrun counts the exposures after the first one that reaches twilight" {
@@ -192,4 +198,20 @@ test "an edit of the sequence neither changes nor prints the waiting list" {
   for line in ["add M31 V 1 60", "insert 1 M33 V 1 60", "move 1 2", "delete 1"] {
     expect editor.reply(line).ends_with("left before twilight.") and editor.waiting == before
   }
+}
+
+test "show and export give what's waiting after the sequence" {
+  var editor = editor_after(["want M51 V 6 10m", "want m42 Ha 1 60 under 1.5"])
+  expect editor.reply("show") == """
+    Kitt Peak, night of 2027-01-07: dusk 19:04:32, morning twilight 06:01:10
+    The sequence is empty.
+    {editor.waiting_list()}
+    """
+
+  _ = editor.run("add M31 V 4 600")
+  expect editor.reply("export").lines()[1..] == [
+    "add M31 V 4 600 under 2.000",
+    "want M51 V 6 600 under 2.000",
+    "want M42 Ha 1 60 under 1.500",
+  ]
 }

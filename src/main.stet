@@ -90,7 +90,7 @@ fn run_plain_lines<E>(edit editor: Editor, print: fn(Str) fails E) -> u8 {
 
 // What was typed is kept nowhere else, so it's printed for the observer to copy.
 fn leave<E>(edit editor: Editor, print: fn(Str) fails E) {
-  if not editor.sequence.slots.is_empty() { _ = run_line(edit editor, "export", print) }
+  if not editor.is_empty() { _ = run_line(edit editor, "export", print) }
 }
 
 fn run_prompt(edit editor: Editor) {

@@ -334,6 +334,17 @@ test "leaving any terminal prints the sequence as export would" with scenarios {
   })
 }
 
+test "Tab completes a wanted target, and leaving prints what's waiting" with scenarios {
+  at_kitt_peak(() => {
+    editor = start_command(january, has_terminal: true)
+    press(editor, "", ">")
+    press(editor, "want orineb\t", "> want Orion Nebula")
+    press(editor, "Ha 2 5m under 1.5\r", "Waiting:")
+    expect leave_by(editor, control_d, "xterm")
+      == (0, ["# {heading.trim_end()}", "want Orion Nebula Ha 2 300 under 1.500"])
+  })
+}
+
 test "leaving with an empty sequence prints nothing" with scenarios {
   at_kitt_peak(() => {
     (term, keys) = (each("xterm", "dumb"), each("quit\r", control_d))
