@@ -67,6 +67,23 @@ pub fn check(limit: Airmass, track: Track, first: Second, last: Second) -> Verdi
   :worst(worst)
 }
 
+// Returns the worst airmass over `span` seconds from each start that lets them finish before `end`.
+// It's none where the target doesn't stay under the limit. This is what `check` finds, in about
+// log2(span) steps for each start.
+pub fn worst_by_start(limit: Airmass, track: Track, span: Size, end: Second) -> List<Airmass?> {
+  if span >= end { return [] }
+
+  // Each entry covers its own second and the `covered` after it. The limit stands for "too low".
+  var worst = List.filled_by(end, second => min(at(track, second) else limit, limit)), covered = 0
+  while covered < span {
+    step = min(covered + 1, span - covered)
+    worst = List.filled_by(worst.size - step, start => max(worst[start], worst[start + step]))
+    covered += step
+  }
+
+  worst.map(airmass => if airmass < limit { some(airmass) } else { none })
+}
+
 pub data Window { first: Second, last: Second }
 
 spec fn Window.has(self, second: Int) -> Bool { @first <= second <= @last }

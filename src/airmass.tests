@@ -87,3 +87,22 @@ test "a target at either pole has an airmass or has set" {
 test "a target that's exactly overhead is at airmass 1, however its sine rounds" {
   for degrees in -90..=90 { expect at(track(F64(degrees), 0.0, F64(degrees)), 0) == 1.0 }
 }
+
+test "the worst airmass from each start is what a check of every second finds" {
+  // These rise past the limit, sink past it, set, and dip just past it beneath the pole.
+  (limit, followed) = each(
+    (Airmass.units(2000), track(0.0, -60.2, 0.0)),
+    (Airmass.units(2000), track(0.0, 59.8, 0.0)),
+    (Airmass.units(999_999_000), track(0.0, 89.8, 0.0)),
+    (Airmass.units(572_958), track(50.0, 179.8, 40.1)),
+    (Airmass.units(999_999_000), track(50.0, 179.8, 40.1)),
+  )
+
+  for span in [0, 1, 2, 3, 7, 8, 37, 99, 100, 101] {
+    expected = List.filled_by(max(100 - span, 0), start => {
+      if check(limit, followed, start, start + span) is :worst(worst) { some(worst) } else { none }
+    })
+
+    expect worst_by_start(limit, followed, span, 100) == expected
+  }
+}
