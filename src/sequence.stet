@@ -20,7 +20,7 @@ pub data Exposure {
 }
 
 // How long it keeps the camera busy, counting the last frame's readout.
-fn Exposure.with_readouts(self, gap: Gap) -> Int { @count * (@length + gap) }
+pub fn Exposure.with_readouts(self, gap: Gap) -> Int { @count * (@length + gap) }
 
 // An exposure with its times, and its highest airmass between them.
 pub data Slot { exposure: Exposure, start: Second, end: Second, worst: Airmass }
