@@ -13,6 +13,7 @@ pub table Verb | operands: Str        | purpose: Str {
   delete       | "N"                  | "delete number N"
   want         | exposure_usage       | "put an exposure on the waiting list"
   unwant       | "N"                  | "take number N off the waiting list"
+  plan         | ""                   | "fit what's waiting into the sequence"
   show         | ""                   | "print the sequence and what's waiting"
   export       | ""                   | "print them as add and want commands"
   find         | "[NAME]"             | "say when targets are up"
@@ -33,6 +34,7 @@ pub type Command =
   | delete(at: Size)
   | want(Request)
   | unwant(at: Size)
+  | plan
   | show
   | export
   | find(Text)
@@ -105,6 +107,7 @@ pub fn parse(line: Str) -> Command? {
     (:delete, [at]) => :delete(index(at))
     (:want, _) => :want(request(verb, operands))
     (:unwant, [at]) => :unwant(index(at))
+    (:plan, []) => :plan
     (:show, []) => :show
     (:export, []) => :export
     (:find, _) => :find(operands.join(" "))

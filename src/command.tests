@@ -10,6 +10,7 @@ test "each command is read, with numbers turned into indexes" {
   expect parse("delete 1") == :delete(0)
   expect parse("want NGC 891 V 3 1m30s under 1.5") == :want(wish("NGC 891", 90, 1.5))
   expect parse("unwant 2") == :unwant(1)
+  expect parse("plan") == :plan
   expect parse("find ori neb") == :find("ori neb")
   expect parse("show") == :show and parse("help") == :help and parse("quit") == :quit
 }
@@ -27,7 +28,7 @@ test "a command with the wrong words is refused" {
 }
 
 test "a command that takes no words is refused with one" {
-  verb = each(Verb.show, :export, :help, :quit)
+  verb = each(Verb.plan, :show, :export, :help, :quit)
   expect parse("{verb.name} 1") fails Mistake.usage(_)
 }
 

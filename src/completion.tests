@@ -11,6 +11,7 @@ fn completed(typed: Str) -> List<Text> {
 test "the first word completes to a command" {
   expect completed(" in") == [" insert "]
   expect completed("w") == ["want "] and completed("un") == ["unwant "]
+  expect completed("p") == ["plan "]
   expect completed("").size == Verb.all.size
 }
 

@@ -2,14 +2,15 @@
 import unicode
 import ./catalog { Catalog }
 import ./command { Command, Request, Verb }
+import ./plan
 import ./report { Report }
+import ./search { max_waiting }
 import ./sequence { Edit, Exposure, Sequence, edited }
 import ./site { Site }
 import ./sky
 
 const max_suggestions = 3
 const max_found = 20
-const max_waiting = 16
 
 pub type Editor {
   pub readonly site: Site,
@@ -133,6 +134,14 @@ fn Editor.unwant(edit self, at: Size) -> Text {
   @waiting_list()
 }
 
+// Replies with both lists.
+fn Editor.plan(edit self) -> Text {
+  made = plan.make(@sequence, @waiting) catch refusal { fail Refused { reason: refusal.message() } }
+  @sequence = made.sequence
+  @waiting = made.waiting
+  "{@report.listing(@sequence)}\n{@waiting_list()}"
+}
+
 // Typed into a new editor, these lines make both lists again.
 fn Editor.export(self) -> Text {
   adds = @sequence.exposures().map(exposure => command.line_for(:add, exposure))
@@ -150,7 +159,7 @@ spec fn Editor.typed_edit(self, wanted: Command) -> Edit? {
     :insert(at, request) => :insert(at, try @requested(request))
     :move(from, to) => :move(from, to)
     :delete(at) => :delete(at)
-    :want(_) | :unwant(_) | :show | :export | :find(_) | :help | :quit => none
+    :want(_) | :unwant(_) | :plan | :show | :export | :find(_) | :help | :quit => none
   }
 }
 
@@ -166,6 +175,8 @@ pub fn Editor.run(edit self, line: Str) -> Reply {
       succeeds and identical(self, old self)
     } else if wanted is :want(_) | :unwant(_) {
       identical(@sequence, old @sequence)
+    } else if wanted is :plan {
+      succeeds == plan.make(old @sequence, old @waiting) returns _
     } else if (old self).typed_edit(wanted) is some(change) and (old @sequence).allows(change) {
       succeeds
         and identical(@sequence.exposures(), edited(old @sequence.exposures(), change))
@@ -191,6 +202,7 @@ pub fn Editor.run(edit self, line: Str) -> Reply {
     :delete(at) => :delete(at)
     :want(request) => return :text(@want(request))
     :unwant(at) => return :text(@unwant(at))
+    :plan => return :text(@plan())
     :show => return :text(@overview())
     :export => return :text(@export())
     :find(typed) => return :text(@find(typed))

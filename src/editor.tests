@@ -109,6 +109,7 @@ type Step =
   | delete(at: Position)
   | want(name: u8, filter: u8, count: Few, length: Few, limit: airmass.Limit?)
   | unwant(at: Position)
+  | plan
 
 type Steps = List<Step> where it.size <= 12
 
@@ -123,6 +124,7 @@ fn Step.line(self, site: Site) -> Text {
     :want(name, filter, count, length, limit) =>
       Step.insert(1, name, filter, count, length, limit).line(site).replace("insert 1", "want")
     :unwant(at) => "unwant {at}"
+    :plan => "plan"
   }
 }
 
@@ -214,4 +216,99 @@ test "show and export give what's waiting after the sequence" {
     "want M51 V 6 600 under 2.000",
     "want M42 Ha 1 60 under 1.500",
   ]
+}
+
+test "plan puts a night's list in the order with the lowest airmasses" {
+  var editor = editor_after([
+    "want M51 V 6 10m",
+    "want M42 Ha 9 600",
+    "want M81 R 12 600",
+    "want ngc7331 V 3 600",
+    "want M44 B 6 600",
+    "want M31 R 9 600",
+    "want M45 V 6 600",
+  ])
+
+  expect editor.reply("plan") == """
+    #  Start     End       Target    Filter  Count  Length  Airmass  Limit
+    1  19:04:32  19:35:12  NGC 7331  V           3    600s    1.427  2.000
+    2  19:35:32  21:08:12  M31       R           9    600s    1.273  2.000
+    3  21:08:32  22:10:12  M45       V           6    600s    1.041  2.000
+    4  22:10:32  23:43:12  M42       Ha          9    600s    1.290  2.000
+    5  23:43:32  01:47:12  M81       R          12    600s    1.471  2.000
+    6  01:47:32  02:49:12  M44       B           6    600s    1.044  2.000
+    7  02:49:32  03:51:12  M51       V           6    600s    1.463  2.000
+    2h 09m 58s left before twilight.
+    Nothing is waiting.
+    """
+}
+
+test "plan places a higher exposure even where two lower ones would have fitted" {
+  var editor =
+    editor_after(["want NGC 253 V 1 900", "want NGC 253 R 1 400", "want NGC 253 B 1 400"])
+  reply = editor.reply("plan").lines()
+  expect editor.summary() == ["NGC 253 V 1 900 2.000"]
+  expect reply[1].starts_with("1  19:04:32  19:19:32  NGC 253  V ")
+  expect reply[3..] == [
+    "Waiting:",
+    "#  Target   Filter  Count  Length  Limit  Can start",
+    "1  NGC 253  R           1    400s  2.000  19:04:32 to 19:16:08",
+    "2  NGC 253  B           1    400s  2.000  19:04:32 to 19:16:08",
+  ]
+
+  before = editor.overview()
+  expect editor.reply("plan").starts_with("nothing that's waiting can be placed.")
+  expect editor.overview() == before
+}
+
+test "plan fills the time until a target rises, and leaves the rest waiting" {
+  var editor = editor_after(["want M42 V 3 300"])
+  expect editor.reply("plan").starts_with("nothing that's waiting can be placed.")
+  for line in ["want M51 V 6 600", "want M31 V 4 600"] { _ = editor.run(line) }
+
+  both = """
+    #  Start     End       Target  Filter  Count  Length  Airmass  Limit
+    1  19:04:32  19:45:32  M31     V           4    600s    1.085  2.000
+    2  19:45:52  20:01:32  M42     V           3    300s    1.893  2.000
+    9h 59m 38s left before twilight.
+    Waiting:
+    #  Target  Filter  Count  Length  Limit  Can start
+    1  M51     V           6    600s  2.000  01:31:38 to 04:59:29
+    """
+  heading = "Kitt Peak, night of 2027-01-07: dusk 19:04:32, morning twilight 06:01:10"
+  expect editor.reply("plan") == both
+  expect editor.reply("show") == "{heading}\n{both}"
+  expect editor.reply("export") == """
+    # {heading}
+    add M31 V 4 600 under 2.000
+    add M42 V 3 300 under 2.000
+    want M51 V 6 600 under 2.000
+    """
+}
+
+test "plan keeps the order of the exposures that were already in the sequence" {
+  var editor = editor_after([
+    "add M33 V 3 600",
+    "add NGC 7331 V 3 600",
+    "want M31 R 18 300",
+    "want NGC 253 V 1 600",
+    "want NGC 7331 R 6 600",
+  ])
+
+  [_, first, second, third, fourth, _, _, _, left] =
+    editor.reply("plan").lines() else panic("four are planned, and one waits")
+  expect first.starts_with("1  19:04:32  19:14:32  NGC 253   V ")
+  expect second.starts_with("2  19:14:52  19:45:32  M33       V ")
+  expect third.starts_with("3  19:45:52  20:16:32  NGC 7331  V ")
+  expect fourth.starts_with("4  20:16:52  21:52:32  M31       R ")
+  expect left == "1  NGC 7331  R           6    600s  2.000  19:04:32 to 19:46:39"
+}
+
+test "a tie keeps the lists' order, and a deleted exposure doesn't wait again" {
+  var editor = editor_after(["add M31 B 1 60", "want M31 V 1 60", "want M31 R 1 60", "plan"])
+  expect editor.sequence.slots.sum(slot => slot.worst.units) == 3123
+  expect editor.sequence.exposures().map(exposure => exposure.filter) == ["B", "V", "R"]
+  _ = editor.run("delete 2")
+  expect editor.sequence.exposures().map(exposure => exposure.filter) == ["B", "R"]
+  expect editor.reply("plan").starts_with("nothing is waiting.")
 }

@@ -37,6 +37,23 @@ test "a refused line doesn't stop the others, and sets the exit code" with scena
   })
 }
 
+test "a refused want, unwant or plan sets the exit code" with scenarios {
+  at_kitt_peak(() => {
+    input = each(
+      "plan",
+      "unwant 1",
+      "want M15 V 1 60",
+      "want M31 V 24 600",
+      "want M31 X 1 60",
+      "want Whirl V 1 60",
+    )
+
+    result = run_command(january, input: input)
+    expect result.exit_code == 1
+    expect result.stdout.starts_with("{heading}The sequence is empty.\nRefused: ")
+  })
+}
+
 test "quit doesn't hide an earlier refusal from a script" with scenarios {
   at_kitt_peak(() => {
     expect run_command(january, input: "delete 1\nquit\n").exit_code == 1
