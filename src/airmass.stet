@@ -67,29 +67,85 @@ pub fn check(limit: Airmass, track: Track, first: Second, last: Second) -> Verdi
   :worst(worst)
 }
 
+// Whether this is the worst airmass from `first` to `last`, or none for a target that's too low.
+pub spec fn is_verdict(
+  worst: Airmass?,
+  limit: Airmass,
+  track: Track,
+  first: Second,
+  last: Second,
+) -> Bool {
+  match worst {
+    some(highest) => highest < limit
+      and stays_under(limit, track, first, last)
+      and is_worst(highest, track, first, last)
+    none => not stays_under(limit, track, first, last)
+  }
+}
+
+fn if_under(limit: Airmass, airmass: Airmass) -> Airmass? {
+  if airmass < limit { airmass } else { none }
+}
+
+// The worst of two stretches that touch or overlap is the worst of them both together.
+proof fn joined(
+  a: Airmass,
+  b: Airmass,
+  limit: Airmass,
+  track: Track,
+  first: Second,
+  span: Size,
+  step: Size,
+) {
+  require step <= span + 1, first + step + span <= night.day_seconds
+  require is_verdict(if_under(limit, a), limit, track, first, first + span)
+  require is_verdict(if_under(limit, b), limit, track, first + step, first + step + span)
+  claim is_verdict(if_under(limit, max(a, b)), limit, track, first, first + step + span)
+}
+
 // Returns the worst airmass over `span` seconds from each start that lets them finish before `end`.
 // It's none where the target doesn't stay under the limit. This is what `check` finds, in about
 // log2(span) steps for each start.
 pub fn worst_by_start(limit: Airmass, track: Track, span: Size, end: Second) -> List<Airmass?> {
+  claim result.size == max(end - span, 0)
+  claim every start, worst in result { is_verdict(worst, limit, track, start, start + span) }
+
   if span >= end { return [] }
 
   // Each entry covers its own second and the `covered` after it. The limit stands for "too low".
   var worst = List.filled_by(end, second => min(at(track, second) else limit, limit)), covered = 0
   while covered < span {
+    invariant 0 <= covered <= span and worst.size == end - covered
+    invariant every start, entry in worst {
+      is_verdict(if_under(limit, entry), limit, track, start, start + covered)
+    }
+
     step = min(covered + 1, span - covered)
+    prove every start in 0..worst.size - step {
+      is_verdict(
+        if_under(limit, max(worst[start], worst[start + step])),
+        limit,
+        track,
+        start,
+        start + step + covered,
+      )
+    } by {
+      joined(worst[start], worst[start + step], limit, track, start, covered, step)
+    }
+
     worst = List.filled_by(worst.size - step, start => max(worst[start], worst[start + step]))
     covered += step
   }
 
-  worst.map(airmass => if airmass < limit { some(airmass) } else { none })
+  worst.map(airmass => if_under(limit, airmass))
 }
 
 pub data Window { first: Second, last: Second }
 
-spec fn Window.has(self, second: Int) -> Bool { @first <= second <= @last }
+pub spec fn Window.has(self, second: Int) -> Bool { @first <= second <= @last }
 
 // Whether the windows have just the seconds before `end` at which the target is under the limit.
-spec fn are_exact(found: [Window], limit: Airmass, track: Track, end: Second) -> Bool {
+pub spec fn are_exact(found: [Window], limit: Airmass, track: Track, end: Second) -> Bool {
   (every window in found {
     window.first <= window.last < end and stays_under(limit, track, window.first, window.last)
   })
@@ -101,7 +157,7 @@ spec fn are_exact(found: [Window], limit: Airmass, track: Track, end: Second) ->
 }
 
 // Whether the windows are in order, and no two could be joined.
-spec fn are_apart(found: [Window]) -> Bool {
+pub spec fn are_apart(found: [Window]) -> Bool {
   every i in 1..found.size { found[i - 1].last + 1 < found[i].first }
 }
 
@@ -121,4 +177,27 @@ pub fn windows(limit: Airmass, track: Track, end: Second) -> List<Window> {
   }
 
   found
+}
+
+proof fn any_two_are_apart(found: [Window], earlier: Size, later: Size) {
+  require are_apart(found) and every window in found { window.first <= window.last }
+  require earlier < later < found.size
+  claim found[earlier].last + 1 < found[later].first
+
+  if earlier < later - 1 { any_two_are_apart(found, earlier, later - 1) }
+}
+
+// A window is only ever ended by `end`, or by the target being too low.
+pub proof fn none_ends_early(found: [Window], limit: Airmass, track: Track, end: Second) {
+  require are_exact(found, limit, track, end) and are_apart(found)
+  claim every window in found {
+    window.last + 1 == end or not is_under(limit, track, window.last + 1)
+  }
+
+  prove every i, window in found {
+    every j, other in found { not other.has(window.last + 1) }
+  } by {
+    if i < j { any_two_are_apart(found, i, j) }
+    if j < i { any_two_are_apart(found, j, i) }
+  }
 }

@@ -66,7 +66,7 @@ spec fn start_of(exposures: [Exposure], index: Int, gap: Gap) -> Int {
   exposures[..index].sum(exposure => duration(exposure, gap) + gap)
 }
 
-spec fn fits_at(exposure: Exposure, start: Int, night: Night, gap: Gap) -> Bool {
+pub spec fn fits_at(exposure: Exposure, start: Int, night: Night, gap: Gap) -> Bool {
   end = start + duration(exposure, gap)
   0 <= start <= end < night.dawn
     and airmass.stays_under(exposure.limit, night.track(exposure.target.j2000), start, end)
@@ -78,11 +78,47 @@ spec fn fits(exposures: [Exposure], night: Night, gap: Gap) -> Bool {
 
 // Returns each stretch of seconds at which the exposure could start, whatever else is planned.
 pub fn Exposure.start_times(self, night: Night, gap: Gap) -> List<Window> {
+  claim every start in 0..night.dawn {
+    fits_at(self, start, night, gap) == any window in result { window.has(start) }
+  }
+
+  claim every window in result { window.first <= window.last < night.dawn }
+  claim airmass.are_apart(result)
+
   span = @with_readouts(gap) - gap
+  track = night.track(@target.j2000)
+  windows = airmass.windows(@limit, track, night.dawn)
+  proof airmass.none_ends_early(windows, @limit, track, night.dawn)
+  prove span == duration(self, gap)
+
   var starts = List<Window>()
-  for window in airmass.windows(@limit, night.track(@target.j2000), night.dawn) {
+  for i, window in windows {
+    invariant airmass.are_apart(starts)
+    invariant every found in starts { found.first <= found.last and found.last + span < night.dawn }
+    invariant every found in starts { i > 0 and found.last <= windows[i - 1].last }
+    invariant every found in starts {
+      airmass.stays_under(@limit, track, found.first, found.last + span)
+    }
+
+    invariant every done in windows[..i] {
+      if done.last - span >= done.first {
+        any found in starts { found.first == done.first and found.last == done.last - span }
+      }
+    }
+
     if window.last - span >= window.first {
       starts.push(Window { ..window, last: window.last - span })
+    }
+  }
+
+  prove every start in 0..night.dawn {
+    if fits_at(self, start, night, gap) {
+      any found in starts { found.has(start) }
+    }
+  } by {
+    prove airmass.is_under(@limit, track, start)
+    prove every window in windows {
+      if window.has(start) { start + span <= window.last }
     }
   }
 
