@@ -43,13 +43,15 @@ pub fn Editor.new(take site: Site, take catalog: Catalog, take sequence: Sequenc
 }
 
 pub fn Editor.overview(self) -> Text {
-  planned = "{@report.heading(@site.name)}\n{@report.listing(@sequence)}"
-  if @waiting.is_empty() { planned } else { "{planned}\n{@waiting_list()}" }
+  lists = if @waiting.is_empty() { @report.listing(@sequence) } else { @both_lists() }
+  "{@report.heading(@site.name)}\n{lists}"
 }
 
 pub fn Editor.is_empty(self) -> Bool { @sequence.slots.is_empty() and @waiting.is_empty() }
 
 fn Editor.waiting_list(self) -> Text { @report.waiting_list(@waiting, @sequence.gap) }
+
+fn Editor.both_lists(self) -> Text { "{@report.listing(@sequence)}\n{@waiting_list()}" }
 
 fn Editor.help(self) -> Text {
   unicode.format_table(Verb.all.map(verb => [verb.usage(), Text(verb.purpose)]), [])
@@ -106,8 +108,22 @@ fn Editor.find(self, typed: Str) -> Text {
   if found.size > max_found { "{listing}\nThere are more. Type more of the name." } else { listing }
 }
 
+// The waiting list that `want` leaves, or none if it's refused.
+spec fn Editor.with_wanted(self, request: Request) -> [Exposure]? {
+  exposure = try @requested(request)
+  can_start = exposure.can_start(@sequence.night, @sequence.gap)
+  if can_start and @waiting.size < 16 { @waiting + [exposure] } else { none }
+}
+
 // Replies with the waiting list.
 fn Editor.want(edit self, request: Request) -> Text {
+  claim identical(self, Editor { ..old self, waiting: @waiting })
+  claim if (old self).with_wanted(request) is some(longer) {
+    succeeds and identical(@waiting, longer) and result == @waiting_list()
+  } else {
+    fails and identical(self, old self)
+  }
+
   exposure = @exposure(request)
   if @waiting.size >= max_waiting {
     fail Refused { reason: "the waiting list is full, with {max_waiting} exposures." }
@@ -139,7 +155,7 @@ fn Editor.plan(edit self) -> Text {
   made = plan.make(@sequence, @waiting) catch refusal { fail Refused { reason: refusal.message() } }
   @sequence = made.sequence
   @waiting = made.waiting
-  "{@report.listing(@sequence)}\n{@waiting_list()}"
+  @both_lists()
 }
 
 // Typed into a new editor, these lines make both lists again.
@@ -163,6 +179,16 @@ spec fn Editor.typed_edit(self, wanted: Command) -> Edit? {
   }
 }
 
+// The waiting list that was asked for. It's none unless the command is a `want` or an `unwant` that
+// can be carried out.
+spec fn Editor.typed_waiting(self, wanted: Command) -> [Exposure]? {
+  match wanted {
+    :want(request) => @with_wanted(request)
+    :unwant(at) if at < @waiting.size => @waiting.without(at)
+    else => none
+  }
+}
+
 // Runs one typed line, or fails with Refused.
 pub fn Editor.run(edit self, line: Str) -> Reply {
   claim if fails { identical(self, old self) }
@@ -173,10 +199,10 @@ pub fn Editor.run(edit self, line: Str) -> Reply {
   claim if command.parse(line) returns some(wanted) {
     if only_reads(wanted) {
       succeeds and identical(self, old self)
-    } else if wanted is :want(_) | :unwant(_) {
-      identical(@sequence, old @sequence)
-    } else if wanted is :plan {
-      succeeds == plan.make(old @sequence, old @waiting) returns _
+    } else if (old self).typed_waiting(wanted) is some(waiting) {
+      succeeds and identical(@waiting, waiting) and identical(@sequence, old @sequence)
+    } else if wanted is :plan and plan.make(old @sequence, old @waiting) returns made {
+      succeeds and identical(@sequence, made.sequence) and identical(@waiting, made.waiting)
     } else if (old self).typed_edit(wanted) is some(change) and (old @sequence).allows(change) {
       succeeds
         and identical(@sequence.exposures(), edited(old @sequence.exposures(), change))
@@ -186,10 +212,14 @@ pub fn Editor.run(edit self, line: Str) -> Reply {
     }
   }
 
-  // The table that answers an edit is of the sequence as it now is.
+  // The tables that answer a change are of the lists as they now are.
   claim if command.parse(line) returns some(wanted) {
-    if succeeds and wanted is :add(_) | :insert(_, _) | :move(_, _) | :delete(_) {
-      result == :text(@report.listing(@sequence))
+    if succeeds and not only_reads(wanted) {
+      match wanted {
+        :want(_) | :unwant(_) => result == :text(@waiting_list())
+        :plan => result == :text(@both_lists())
+        else => result == :text(@report.listing(@sequence))
+      }
     }
   }
 

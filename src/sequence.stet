@@ -36,7 +36,7 @@ pub type Refusal =
   | too_low(index: Size, Exposure, second: Second)
 
 // From the start of the first frame to the end of the last, with a readout between each two.
-spec fn duration(exposure: Exposure, gap: Gap) -> Int {
+pub spec fn duration(exposure: Exposure, gap: Gap) -> Int {
   exposure.count * exposure.length + (exposure.count - 1) * gap
 }
 
@@ -62,7 +62,7 @@ pub type Sequence {
   claim every slot in @slots { slot.end < @night.dawn }
 
 // When the exposure at this index would start.
-spec fn start_of(exposures: [Exposure], index: Int, gap: Gap) -> Int {
+pub spec fn start_of(exposures: [Exposure], index: Int, gap: Gap) -> Int {
   exposures[..index].sum(exposure => duration(exposure, gap) + gap)
 }
 
@@ -72,8 +72,21 @@ pub spec fn fits_at(exposure: Exposure, start: Int, night: Night, gap: Gap) -> B
     and airmass.stays_under(exposure.limit, night.track(exposure.target.j2000), start, end)
 }
 
-spec fn fits(exposures: [Exposure], night: Night, gap: Gap) -> Bool {
+pub spec fn fits(exposures: [Exposure], night: Night, gap: Gap) -> Bool {
   every i, exposure in exposures { fits_at(exposure, start_of(exposures, i, gap), night, gap) }
+}
+
+pub spec fn Exposure.can_start(self, night: Night, gap: Gap) -> Bool {
+  opaque
+  any start in 0..night.dawn { fits_at(self, start, night, gap) }
+}
+
+proof fn has_a_start(exposure: Exposure, start: Int, night: Night, gap: Gap) {
+  require fits_at(exposure, start, night, gap)
+  claim exposure.can_start(night, gap)
+
+  prove 0 <= start < night.dawn
+  prove any second in 0..night.dawn { fits_at(exposure, second, night, gap) }
 }
 
 // Returns each stretch of seconds at which the exposure could start, whatever else is planned.
@@ -84,6 +97,7 @@ pub fn Exposure.start_times(self, night: Night, gap: Gap) -> List<Window> {
 
   claim every window in result { window.first <= window.last < night.dawn }
   claim airmass.are_apart(result)
+  claim result.is_empty() != @can_start(night, gap)
 
   span = @with_readouts(gap) - gap
   track = night.track(@target.j2000)
@@ -120,6 +134,10 @@ pub fn Exposure.start_times(self, night: Night, gap: Gap) -> List<Window> {
     prove every window in windows {
       if window.has(start) { start + span <= window.last }
     }
+  }
+
+  prove starts.is_empty() or @can_start(night, gap) by {
+    if not starts.is_empty() { has_a_start(self, starts[0].first, night, gap) }
   }
 
   starts
