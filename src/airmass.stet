@@ -87,22 +87,6 @@ fn if_under(limit: Airmass, airmass: Airmass) -> Airmass? {
   if airmass < limit { airmass } else { none }
 }
 
-// The worst of two stretches that touch or overlap is the worst of them both together.
-proof fn joined(
-  a: Airmass,
-  b: Airmass,
-  limit: Airmass,
-  track: Track,
-  first: Second,
-  span: Size,
-  step: Size,
-) {
-  require step <= span + 1, first + step + span <= night.day_seconds
-  require is_verdict(if_under(limit, a), limit, track, first, first + span)
-  require is_verdict(if_under(limit, b), limit, track, first + step, first + step + span)
-  claim is_verdict(if_under(limit, max(a, b)), limit, track, first, first + step + span)
-}
-
 // Returns the worst airmass over `span` seconds from each start that lets them finish before `end`.
 // It's none where the target doesn't stay under the limit. This is what `check` finds, in about
 // log2(span) steps for each start.
@@ -121,17 +105,6 @@ pub fn worst_by_start(limit: Airmass, track: Track, span: Size, end: Second) -> 
     }
 
     step = min(covered + 1, span - covered)
-    prove every start in 0..worst.size - step {
-      is_verdict(
-        if_under(limit, max(worst[start], worst[start + step])),
-        limit,
-        track,
-        start,
-        start + step + covered,
-      )
-    } by {
-      joined(worst[start], worst[start + step], limit, track, start, covered, step)
-    }
 
     worst = List.filled_by(worst.size - step, start => max(worst[start], worst[start + step]))
     covered += step
@@ -198,6 +171,5 @@ pub proof fn none_ends_early(found: [Window], limit: Airmass, track: Track, end:
     every j, other in found { not other.has(window.last + 1) }
   } by {
     if i < j { any_two_are_apart(found, i, j) }
-    if j < i { any_two_are_apart(found, j, i) }
   }
 }

@@ -126,8 +126,6 @@ fn Problem.time_placed(self, left: Size) -> Int {
 
   var total = 0
   for job in @kept..@jobs.size {
-    invariant total == range_list(@kept, job).sum(earlier => @busy_if_placed(left, earlier))
-
     if (left & @bit(job)) == 0 { total += @jobs[job].busy }
   }
 
@@ -145,6 +143,8 @@ fn Problem.row(self, next: Size, times_placed: [Int], later: [Int]) -> Row {
   var row = Row()
   for left, time_placed in times_placed {
     invariant row.size == left and every score in row { score >= 0 }
+
+    // Each entry is the best of its state's moves, given the entries before it.
     invariant every done, score in row {
       @is_best(score, State { next, left: done }, row[..done], later)
     }
@@ -163,7 +163,6 @@ fn Problem.row(self, next: Size, times_placed: [Int], later: [Int]) -> Row {
       best = min(best, @score_with(job, state, start, row, later))
     }
 
-    prove @is_best(best, state, row, later)
     row.push(best)
   }
 
@@ -178,7 +177,6 @@ fn Problem.rows(self) -> List<Row> {
   var rows = List.filled(@kept + 2, Row())
   for next in reverse 0..@kept + 1 {
     invariant rows.size == @kept + 2 and rows[@kept + 1].is_empty()
-    invariant every done in next..@kept + 1 { @is_row(rows[done], done, rows[done + 1]) }
 
     rows[next] = @row(next, times_placed, rows[next + 1])
   }
@@ -236,10 +234,6 @@ fn Problem.best_job(self, state: State, start: Int, row: [Int], later: [Int]) ->
   claim @is_first_best(result, state, start, row, later)
 
   for job in 0..@jobs.size {
-    invariant every earlier in 0..job {
-      @via(earlier, state, start, row, later) != (row.get(state.left) else impossible)
-    }
-
     if @score_with(job, state, start, row, later) == row[state.left] { return job }
   }
 

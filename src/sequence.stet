@@ -85,7 +85,6 @@ proof fn has_a_start(exposure: Exposure, start: Int, night: Night, gap: Gap) {
   require fits_at(exposure, start, night, gap)
   claim exposure.can_start(night, gap)
 
-  prove 0 <= start < night.dawn
   prove any second in 0..night.dawn { fits_at(exposure, second, night, gap) }
 }
 

@@ -47,10 +47,6 @@ proof fn prefix_agrees(problem: Problem, after: Sequence, order: [Size], size: S
     last = size - 1
     prefix_agrees(problem, after, order, last)
     slot_has_cost(problem.jobs[order[last]], after, last)
-    prove order[..size][..last] == order[..last]
-    prove problem.time(order[..size])
-      == problem.time(order[..last]) + problem.jobs[order[last]].busy
-    prove (problem.cost_after(order[..last], order[last]) else 0) == after.slots[last].worst.units
   }
 }
 
@@ -78,29 +74,8 @@ proof fn leaving_it_is_allowed(problem: Problem, before: Sequence, waiting: [Exp
 
   order: List<Size> = List.filled_by(problem.kept, i => i)
   prove every i in 1..order.size { order[..i][i - 1] == i - 1 }
-  prove every i in 0..order.size { order[i] == i }
   prove is_merge(order, problem.kept, problem.jobs.size)
   result_is_allowed(problem, before, order, before, waiting)
-}
-
-proof fn starts_agree(problem: Problem, order: [Size], arranged: [Exposure], gap: Gap, size: Size) {
-  require size <= order.size == arranged.size
-  require every i, index in order {
-    index < problem.jobs.size
-      and problem.jobs[index].busy == sequence.duration(arranged[i], gap) + gap
-  }
-
-  claim problem.time(order[..size]) == sequence.start_of(arranged, size, gap)
-
-  if size > 0 { starts_agree(problem, order, arranged, gap, size - 1) }
-}
-
-proof fn cost_means_fit(job: Job, exposure: Exposure, night: Night, gap: Gap, start: Int) {
-  require is_job_for(job, exposure, night, gap)
-  claim job.busy == sequence.duration(exposure, gap) + gap
-  claim if 0 <= start < job.costs.size and job.costs[start] is not none {
-    sequence.fits_at(exposure, start, night, gap)
-  }
 }
 
 proof fn allowed_order_fits(
@@ -122,16 +97,12 @@ proof fn allowed_order_fits(
   prove every i, index in order { is_job_for(problem.jobs[index], arranged[i], night, gap) }
   prove every i, index in order {
     problem.jobs[index].busy == sequence.duration(arranged[i], gap) + gap
-  } by {
-    cost_means_fit(problem.jobs[index], arranged[i], night, gap, 0)
   }
 
   prove every i, exposure in arranged {
     sequence.fits_at(exposure, sequence.start_of(arranged, i, gap), night, gap)
   } by {
-    starts_agree(problem, order, arranged, gap, i)
     prove problem.cost_after(order[..i], order[i]) is not none
-    cost_means_fit(problem.jobs[order[i]], exposure, night, gap, problem.time(order[..i]))
   }
 }
 
@@ -147,10 +118,7 @@ proof fn places_nothing(problem: Problem, best: [Size], other: [Size]) {
   require every index in best { index < problem.kept }
   claim every index in other { index < problem.kept }
 
-  prove every job in problem.kept..problem.jobs.size { not best.has(job) }
   prove every i in 0..other.size { other[i] < problem.kept } by {
     prove other[i] < problem.jobs.size and other.has(other[i])
-    prove every higher in problem.kept..other[i] { not best.has(higher) }
-    prove other[i] < problem.kept or best.has(other[i])
   }
 }

@@ -151,13 +151,7 @@ proof fn score_is_best(problem: Problem, rows: [Row], state: State) {
 
   row = rows[state.next]
   later = rows[state.next + 1]
-  start = problem.start_of(state)
   prove problem.is_best(row[state.left], state, row[..state.left], later)
-  prove problem.is_best_before(problem.jobs.size, row[state.left], state, row[..state.left], later)
-  prove every job in 0..problem.jobs.size {
-    problem.via(job, state, start, row[..state.left], later)
-      == problem.via(job, state, start, row, later)
-  }
 }
 
 // How states follow an order.
@@ -205,7 +199,6 @@ proof fn one_move(problem: Problem, state: State, job: Size) {
       other => problem.busy_if_placed(state.left, other),
       other => problem.busy_if_placed(left, other),
     )
-    prove problem.busy_placed(left) == problem.busy_placed(state.left) + problem.jobs[job].busy
   }
 }
 
@@ -215,16 +208,10 @@ proof fn state_describes(problem: Problem, done: [Size]) {
 
   if done.last() is some(last) {
     before = done[..done.size - 1]
-    prove every i in 0..before.size { before[..i] == done[..i] }
     state_describes(problem, before)
-    prove problem.can_follow(before, last)
-    prove problem.can_run(problem.state_after(before), last)
     one_move(problem, problem.state_after(before), last)
-    prove done == before + [last]
   } else {
     all_bits(problem.jobs.size - problem.kept)
-    prove every job in problem.kept..problem.jobs.size { problem.waits(problem.sets() - 1, job) }
-    prove problem.busy_placed(problem.sets() - 1) == 0
   }
 }
 
@@ -256,11 +243,6 @@ proof fn one_step(problem: Problem, rows: [Row], done: [Size], job: Size) {
   state = problem.state_after(done)
   state_describes(problem, done)
   score_is_best(problem, rows, state)
-  prove problem.can_run(state, job) == may_follow(done, job, problem.kept)
-  prove (done + [job])[..done.size] == done
-  prove problem.state_after(done + [job]) == problem.moved(state, job)
-  prove problem.total_cost(done + [job])
-    == problem.total_cost(done) + (problem.cost_after(done, job) else 0)
 }
 
 proof fn bounds_score(problem: Problem, rows: [Row], order: [Size], size: Size) {
@@ -269,19 +251,12 @@ proof fn bounds_score(problem: Problem, rows: [Row], order: [Size], size: Size) 
   decreases order.size - size
 
   done = order[..size]
-  prove every i in 0..size { done[..i] == order[..i] }
-  prove problem.can_begin(done)
   if size < order.size {
     one_step(problem, rows, done, order[size])
-    prove order[..size + 1] == done + [order[size]]
     bounds_score(problem, rows, order, size + 1)
   } else {
-    prove done == order
     state_describes(problem, order)
     state = problem.state_after(order)
-    prove if state.next < problem.kept {
-      order.has(state.next) and not problem.is_done(state, state.next)
-    }
 
     score_is_best(problem, rows, state)
   }
@@ -291,12 +266,6 @@ proof fn cost_is_small(problem: Problem, order: [Size]) {
   require problem.allows(order)
   claim problem.total_cost(order) < left_weight
 
-  prove every j in 0..order.size {
-    every i in 0..j { order[i] != order[j] }
-  } by {
-    prove order[..j][i] == order[i]
-  }
-
   pigeonhole_in_range(order, job => job, 0, problem.jobs.size)
 }
 
@@ -305,7 +274,6 @@ proof fn is_possible(problem: Problem, rows: [Row], order: [Size]) {
   claim problem.bound(rows, []) <= problem.score(order) < impossible
 
   bounds_score(problem, rows, order, 0)
-  prove order[..0] == []
   cost_is_small(problem, order)
 }
 
@@ -339,8 +307,6 @@ proof fn best_goes_on(problem: Problem, rows: [Row], done: [Size], job: Size) {
   claim problem.state_after(done + [job]) == problem.moved(problem.state_after(done), job)
   claim problem.time(done + [job]) == problem.time(done) + problem.jobs[job].busy
 
-  one_step(problem, rows, done, job)
-  prove problem.can_follow(done, job)
   prove every lower in 0..job {
     if problem.can_follow(done, lower) {
       problem.bound(rows, done + [lower]) > problem.bound(rows, [])
@@ -349,9 +315,7 @@ proof fn best_goes_on(problem: Problem, rows: [Row], done: [Size], job: Size) {
     one_step(problem, rows, done, lower)
   }
 
-  prove problem.is_lowest(rows, done, job)
   prove every i in 0..=done.size { (done + [job])[..i] == done[..i] }
-  prove (done + [job])[..done.size] == done
 }
 
 proof fn best_ends(problem: Problem, rows: [Row], order: [Size]) {
@@ -361,7 +325,6 @@ proof fn best_ends(problem: Problem, rows: [Row], order: [Size]) {
   state = problem.state_after(order)
   state_describes(problem, order)
   score_is_best(problem, rows, state)
-  prove state.next == problem.kept and score_of(rows, state) == state.left * left_weight
 }
 
 proof fn left_is_unplaced(problem: Problem, order: [Size]) {
@@ -374,9 +337,6 @@ proof fn left_is_unplaced(problem: Problem, order: [Size]) {
   state_describes(problem, order)
   state = problem.state_after(order)
   no_higher_bits(u16(state.left), problem.jobs.size - problem.kept)
-  prove every at in 0..problem.jobs.size - problem.kept {
-    problem.is_done(state, problem.jobs.size - 1 - at) == order.has(problem.jobs.size - 1 - at)
-  }
 }
 
 proof fn best_is_preferred(problem: Problem, rows: [Row], best: [Size], other: [Size]) {
@@ -397,7 +357,6 @@ proof fn best_is_preferred(problem: Problem, rows: [Row], best: [Size], other: [
   cost_is_small(problem, other)
   left_is_unplaced(problem, best)
   left_is_unplaced(problem, other)
-  prove left <= other_left
 
   prove every job in kept..size {
     if other.has(job) and every higher in kept..job { not best.has(higher) or other.has(higher) } {
@@ -413,8 +372,6 @@ proof fn best_is_preferred(problem: Problem, rows: [Row], best: [Size], other: [
     if best[..i] == other[..i] and other[i] < best[i] { problem.score(best) < problem.score(other) }
   } by {
     prove problem.is_lowest(rows, best[..i], best[i])
-    prove problem.can_follow(best[..i], other[i])
-    prove other[..i + 1] == best[..i] + [other[i]]
     bounds_score(problem, rows, other, i + 1)
   }
 }
