@@ -2,7 +2,8 @@
 
 A line editor for one night's exposures at a small telescope. Exposures run back to back from dusk,
 so an edit shifts all the later ones. The editor refuses any edit that would take a target to its
-airmass limit, or run into morning twilight.
+airmass limit, or run into morning twilight. It can also take a list of exposures, and work out their
+order.
 
 ## Running it
 
@@ -31,21 +32,56 @@ The Airmass column is each exposure's worst.
 | `insert N TARGET FILTER COUNT LENGTH [under AIRMASS]` | Inserts them before number N. |
 | `move N M` | Makes number N number M. |
 | `delete N` | Deletes number N. This is refused if a later target wouldn't have risen yet. |
-| `show` | Prints the sequence. |
-| `export` | Prints it as `add` commands. |
+| `want TARGET FILTER COUNT LENGTH [under AIRMASS]` | Puts them at the end of the waiting list. |
+| `unwant N` | Takes number N off the waiting list. |
+| `plan` | Fits what's waiting into the sequence. |
+| `show` | Prints the sequence, and anything that's waiting. |
+| `export` | Prints them as `add` and `want` commands. |
 | `find [NAME]` | Lists the best matches, and when each is under the site's limit. |
 | `help`, `quit` | Ctrl-D quits too. |
 
 Case and spaces count in a name only where they tell two of the catalog's targets apart. So `ngc891`
 finds NGC 891, but `mu Cep` also finds MU Cep, a different star, if only that one is listed.
 
-The editor writes no files. To keep a sequence, copy what `export` prints, and later paste it or pipe
-it in. At a terminal, `quit` and Ctrl-D print that too, unless the sequence is empty. With piped
-commands, the exit code is 1 if any was refused. It's 2 if the editor can't start.
+The editor writes no files. To keep both lists, copy what `export` prints, and later paste it or pipe
+it in. At a terminal, `quit` and Ctrl-D print that too, unless both are empty, and exit with 0. With
+piped commands, the exit code is 1 if any was refused. It's 2 if the editor can't start.
 
 To keep a log, put `| tee -i log` after the command. Whenever the output isn't a terminal, the editor
 reads plain lines, so there's no `>` prompt, Tab or history. Without `-i`, Ctrl-C ends tee and so the
 log. The editor then says so, and goes on with its replies on the screen alone.
+
+## Having the order worked out
+
+Enter your exposures with `want`, the most important first, and then type `plan`.
+
+    > want M42 V 3 300
+    > want M51 V 6 600
+    > want M31 V 4 600
+    > plan
+    #  Start     End       Target  Filter  Count  Length  Airmass  Limit
+    1  19:04:32  19:45:32  M31     V           4    600s    1.085  2.000
+    2  19:45:52  20:01:32  M42     V           3    300s    1.893  2.000
+    9h 59m 38s left before twilight.
+    Waiting:
+    #  Target  Filter  Count  Length  Limit  Can start
+    1  M51     V           6    600s  2.000  01:31:38 to 04:59:29
+
+Each `want` also prints the waiting list, which is left out above. "Can start" gives every time at
+which that exposure could start, whatever else is planned. `want` is refused if there's none.
+
+`plan` puts waiting exposures before, between or after those in the sequence, which stay in their
+order. There's still no idle time, so M51 goes on waiting until others can fill the hours before it
+rises. Of all the valid results, it chooses by these steps:
+
+1. It places number 1 if any result does, then number 2 if any of those does, and so on.
+2. It takes the lowest total of the Airmass column.
+3. Where two results first differ, an exposure that was already in the sequence wins, or else the one
+   that's higher on the waiting list.
+
+**Limits.** At most 16 exposures can wait. `plan` is refused if the sequence already has more than
+100, if nothing is waiting, or if nothing can be placed. Its answer is exact, and comes inside 10
+seconds. A list of twelve took 0.03 s, and 16 among 100 in a polar night took about 1 s and 110 MB.
 
 ## Your own site
 
@@ -71,7 +107,20 @@ accepted, and shows only as a dusk at the wrong time.
 - The search for a night finds the longest darkness in the 24 hours from its noon, if there's any.
 - An `add`, `insert`, `move` or `delete` is accepted just when its target, filter and positions exist,
   and the result keeps those rules. It then makes that change to the list of exposures, and no other.
-- A refused command leaves the sequence exactly as it was. So do `show`, `export`, `find`, `help` and
+  It leaves the waiting list alone.
+- A `want` is accepted just when its target and filter exist, fewer than 16 are waiting, and it could
+  start at some second. An `unwant` is accepted just when its number exists. Each makes just that
+  change to the waiting list, and leaves the sequence alone.
+- The stretches that are worked out for "Can start" are exactly the seconds at which the exposure could
+  start, stay under its limit and end before twilight.
+- `plan` loses, repeats and alters nothing. Each exposure ends up in just one of the two lists. Those
+  that were in the sequence stay there in their order, and those that go on waiting keep theirs.
+- `plan` never leaves an exposure waiting that some valid result would place along with all the higher
+  ones that it placed. No valid result that places the same ones has a lower total of worst airmasses,
+  or has the same total and wins by step 3.
+- `plan` is refused just when nothing is waiting, the sequence has more than 100 exposures, or no valid
+  result places anything.
+- A refused command leaves both lists exactly as they were. So do `show`, `export`, `find`, `help` and
   a blank line, which are never refused once they've been read as such.
 - When an edit is refused for airmass or twilight, the exposure that's blamed would break that rule.
   An overrun is worked out from the end of the whole sequence.
@@ -100,5 +149,5 @@ accepted, and shows only as a dusk at the wrong time.
 **Only tested:** the astronomy, which is compared with textbook examples and with a separate
 calculation at six sites. So are reading the files and commands, which night is tonight and which noon
 a date's night follows, that `find` is given the site's limit, the rest of ranking and completing
-names, the prompt, the exit codes, and all that's printed. That includes what's printed when you
-leave, and that it makes the same sequence again.
+names, the prompt, the exit codes, how long `plan` takes, and all that's printed. That includes what's
+exported or printed when you leave, and that it makes both lists again.
