@@ -312,3 +312,10 @@ test "a tie keeps the lists' order, and a deleted exposure doesn't wait again" {
   expect editor.sequence.exposures().map(exposure => exposure.filter) == ["B", "R"]
   expect editor.reply("plan").starts_with("nothing is waiting.")
 }
+
+test "a higher exposure is placed however high its airmass is" {
+  // Both have to start at dusk, and Vega has almost set by its end.
+  var editor = editor_after(["want Vega V 1 2900 under 99999999", "want NGC 253 V 1 900", "plan"])
+  expect editor.summary() == ["Vega V 1 2900 99999999.000"]
+  expect editor.sequence.slots[0].worst > 100
+}

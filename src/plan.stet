@@ -114,6 +114,8 @@ pub fn make(before: Sequence, waiting: [Exposure]) -> Plan {
   }
 
   found = problem.best_order()
+
+  // This shows that the panic below is never reached.
   proof leaving_it_is_allowed(problem, before, waiting)
   prove found is not none
   order = found else panic("the sequence is valid as it stands")
@@ -130,6 +132,8 @@ pub fn make(before: Sequence, waiting: [Exposure]) -> Plan {
   }
 
   arranged = order.map(index => exposures[index])
+
+  // Nor is the one below this.
   proof allowed_order_fits(problem, order, arranged, before, waiting)
   prove sequence.fits(arranged, before.night, before.gap)
   planned = Sequence(before.night, before.gap, arranged) catch _ {
