@@ -49,15 +49,8 @@ None.
   however many they are. Otherwise the line stays, and it lists at most 20, with the best first.
 - Once a line has a whole name and a filter, Tab only offers names that begin with both. If filling
   those in would rule out another match, the line stays, and that match is listed after them.
-- `want` is read, checked and completed as `add` is, and allows repeats. It's refused if 16 are
-  waiting, or if there's no second tonight at which the exposure could start.
-- "Can start" gives every stretch of seconds at which an exposure could start, stay under its limit
-  and end before twilight, whatever else is planned.
-- Of all valid results, `plan` takes those that place waiting number 1 if any does, then number 2, and
-  so on. Then it takes the lowest total of the Airmass column, as printed. Then, at the first position
-  where two differ, one that was already in the sequence wins, or else the higher on the waiting list.
-- `plan` is refused if nothing is waiting, if the sequence has more than 100 exposures, or if nothing
-  can be placed. Otherwise it gives the exact answer inside 10 seconds.
+- `want` is read, checked and completed as `add` is, and allows repeats.
+- `plan` totals the airmasses as they're printed, so a difference that isn't shown is a tie.
 - What `plan` doesn't place goes on waiting, in its order. `delete` doesn't send an exposure back.
 - `want`, `unwant` and `plan` always print the waiting list, and `show` and `export` do if anything is
   waiting. `add`, `insert`, `move` and `delete` neither change nor print it.
@@ -67,6 +60,6 @@ None.
   command or a paste that's already running. History lasts for one session.
 - At any terminal, `quit` and Ctrl-D ask nothing. Unless both lists are empty, they first print what
   `export` would, even straight after an export. With piped commands they print nothing.
-- Leaving a terminal of any kind, a dumb one included, exits with 0, even after a refusal.
+- A dumb terminal exits with 0 as any other does, even after a refusal.
 - When the output goes through another program, such as tee, every line starts at the screen's left
   edge, and that program gets the replies as plain text.
