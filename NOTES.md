@@ -1,31 +1,39 @@
 # Notes
 
 ## Open questions
-None.
+- Should `readout` be refused if the new gap leaves a waiting exposure with no time to start, as `want`
+  would be? The ticket doesn't say. It's accepted, so that trying a gap never costs an exposure its
+  place on the list. That exposure goes on waiting, and its "Can start" is `not tonight`.
 
 ## Rules that must always hold
 1. My first exposure starts at dusk, and each later one starts exactly one readout gap after the one
    before it ends, so none overlap.
 2. Every exposure stays under its airmass limit from its first second to its last.
 3. My last exposure ends before morning twilight.
-4. A command that's refused leaves my sequence and my waiting list exactly as they were.
+4. A command that's refused leaves my sequence, my waiting list and the gap exactly as they were.
 5. An edit that keeps these rules is accepted, and does what I asked and nothing else.
 6. The worst airmass that I'm shown is the worst of the whole exposure.
 7. I never get a target that I didn't name.
 8. Tab never fills in anything that rules out a target that matched what I'd typed.
 9. What's exported, or printed when I leave a terminal, given to a new editor for the same site,
-   catalog and night, makes exactly the sequence and the waiting list that I had.
+   catalog and night, makes exactly the sequence and the waiting list that I had, with the same times.
 10. `plan` never leaves an exposure waiting that some valid result would place along with all the
     higher ones that it placed.
 11. `plan` loses, repeats and alters nothing. Each exposure ends up in just one of the two lists, and
     those that I'd already sequenced keep their order.
+12. Once `readout` is accepted, every time and airmass that I'm shown is worked out with the new gap.
+13. `readout` never adds, drops, reorders or alters an exposure in either list.
 
 ## Other rules
 - There's a readout between the frames of one exposure, so 3 frames of 60 s with a gap of 10 s take
   200 s. The last frame's readout may run into twilight.
 - Each exposure has its own airmass limit, which is the site's unless the observer gives another.
 - Twilight is when the Sun is 18° below the horizon, unless the site says otherwise.
-- Lengths and the gap are whole seconds.
+- Lengths and the gap are whole seconds. `readout` takes 0 to 86400 in plain digits, with no unit.
+- `readout` sets the gap for the whole night, from dusk on, and doesn't run `plan`. It's refused, as
+  any edit is, if the sequence would then break rule 2 or 3. A new editor starts with the site's gap.
+- `export` has a `readout` line before the `add` lines if the gap isn't the site's. If something that's
+  waiting can't start with that gap, the `want` lines come first, after `readout 0`.
 - Airmass is the secant of the zenith angle, with no refraction, so it errs on the high side. It's
   printed rounded down to three decimals. An airmass equal to the limit is too high.
 - Catalog positions are precessed to the night, and are otherwise fixed, so planets can't be planned.
@@ -52,8 +60,8 @@ None.
 - `want` is read, checked and completed as `add` is, and allows repeats.
 - `plan` totals the airmasses as they're printed, so a difference that isn't shown is a tie.
 - What `plan` doesn't place goes on waiting, in its order. `delete` doesn't send an exposure back.
-- `want`, `unwant` and `plan` always print the waiting list, and `show` and `export` do if anything is
-  waiting. `add`, `insert`, `move` and `delete` neither change nor print it.
+- `want`, `unwant` and `plan` always print the waiting list, and `show`, `readout` and `export` do if
+  anything is waiting. `add`, `insert`, `move` and `delete` neither change nor print it.
 - Blank lines and lines that begin with # are skipped. Each line of a paste is a command of its own.
 - Refusals go to standard output with the other replies, and later lines still run.
 - At a terminal, Ctrl-C drops the line that's being typed. It never ends the editor, or stops a
