@@ -2,7 +2,7 @@
 import time
 import unicode
 import ./airmass { Airmass }
-import ./sequence { Count, Exposure, Length }
+import ./sequence { Count, Exposure, Gap, Length }
 
 const exposure_usage = "TARGET FILTER COUNT LENGTH [under AIRMASS]"
 
@@ -14,6 +14,7 @@ pub table Verb | operands: Str        | purpose: Str {
   want         | exposure_usage       | "put an exposure on the waiting list"
   unwant       | "N"                  | "take number N off the waiting list"
   plan         | ""                   | "fit what's waiting into the sequence"
+  readout      | "SECONDS"            | "set the readout gap for the whole night"
   show         | ""                   | "print the sequence and what's waiting"
   export       | ""                   | "print them as add and want commands"
   find         | "[NAME]"             | "say when targets are up"
@@ -35,6 +36,7 @@ pub type Command =
   | want(Request)
   | unwant(at: Size)
   | plan
+  | readout(Gap)
   | show
   | export
   | find(Text)
@@ -48,6 +50,7 @@ pub type Mistake =
   | bad_count(Text)
   | bad_length(Text)
   | bad_limit(Text)
+  | bad_gap(Text)
 
 pub fn Mistake.message(self) -> Text {
   match self {
@@ -57,6 +60,7 @@ pub fn Mistake.message(self) -> Text {
     :bad_count(word) => "'{word}' isn't a count from 1 to 86400."
     :bad_length(word) => "'{word}' isn't a length in whole seconds up to a day, such as 90 or 5m."
     :bad_limit(word) => "'{word}' isn't an airmass above 1, with up to three decimals."
+    :bad_gap(word) => "'{word}' isn't a number of seconds from 0 to 86400, in plain digits."
   }
 }
 
@@ -75,6 +79,8 @@ fn length(word: Str) -> Length? {
 }
 
 fn limit(word: Str) -> airmass.Limit? { airmass.Limit.of(try Airmass.read(word)) }
+
+fn gap(word: Str) -> Gap? { Gap.of(try word.parse_digits(10)) }
 
 // This reads from the right, so that a target's name can have spaces without needing quotes.
 fn request(verb: Verb, words: [Str]) -> Request {
@@ -108,6 +114,7 @@ pub fn parse(line: Str) -> Command? {
     (:want, _) => :want(request(verb, operands))
     (:unwant, [at]) => :unwant(index(at))
     (:plan, []) => :plan
+    (:readout, [seconds]) => :readout(gap(seconds) else fail Mistake.bad_gap(seconds))
     (:show, []) => :show
     (:export, []) => :export
     (:find, _) => :find(operands.join(" "))

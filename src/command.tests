@@ -68,3 +68,17 @@ test "any length can be typed in hours, minutes and seconds" (length: Length) {
   typed = "{length / 3600}h{length / 60 % 60}m{length % 60}s"
   expect parse("add M31 V 3 {typed}") == :add(wish("M31", length))
 }
+
+test "any gap is read as it was typed" (seconds: Gap) {
+  expect parse("readout {seconds}") == :readout(seconds)
+}
+
+test "a gap is one word of plain digits, from 0 to 86400" {
+  expect parse("readout 0") == :readout(0) and parse(" readout  86400 ") == :readout(86_400)
+  expect parse(each("readout", "readout 5 10")) fails Mistake.usage(:readout)
+  for bad in [
+    "-1", "-0", "+5", "2.5", "5.0", "5s", "1e1", "1_0", "٥", "86401", "99999999999999999999",
+  ] {
+    expect parse("readout {bad}") fails Mistake.bad_gap(_)
+  }
+}

@@ -18,7 +18,7 @@ fn target_start(text: Str, verb: Verb, operands_start: Size) -> Size? {
   match verb {
     :add | :want | :find => operands_start
     :insert => next_word(text, operands_start)
-    :move | :delete | :unwant | :plan | :show | :export | :help | :quit => none
+    :move | :delete | :unwant | :plan | :readout | :show | :export | :help | :quit => none
   }
 }
 

@@ -11,7 +11,7 @@ fn completed(typed: Str) -> List<Text> {
 test "the first word completes to a command" {
   expect completed(" in") == [" insert "]
   expect completed("w") == ["want "] and completed("un") == ["unwant "]
-  expect completed("p") == ["plan "]
+  expect completed("p") == ["plan "] and completed("rea") == ["readout "]
   expect completed("").size == Verb.all.size
 }
 
@@ -27,7 +27,7 @@ test "the 20 best matches are offered" {
 }
 
 test "nothing is offered where no target belongs" {
-  expect completed("unwant 1").is_empty()
+  expect completed("unwant 1").is_empty() and completed("readout 1").is_empty()
   expect completed(each("insert 1", "delete 1", "move 1 ", "look m", "add M31 V 3")).is_empty()
 }
 

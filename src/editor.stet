@@ -5,7 +5,7 @@ import ./command { Command, Request, Verb }
 import ./plan
 import ./report { Report }
 import ./search { max_waiting }
-import ./sequence { Edit, Exposure, Sequence, edited }
+import ./sequence { Edit, Exposure, Gap, Sequence, edited, fits }
 import ./site { Site }
 import ./sky
 
@@ -24,28 +24,24 @@ pub type Editor {
   // Times are printed for the night that was planned.
   claim identical(@report.night, @sequence.night)
 
-// Whether the sequence was laid out by this site's place, twilight and readout gap.
+// Whether the sequence was laid out by this site's place and twilight.
 pub spec fn is_for_site(sequence: Sequence, site: Site) -> Bool {
   identical(sequence.night.place.latitude, site.latitude)
     and identical(sequence.night.place.longitude, site.longitude)
     and sequence.night.is_dark(site.twilight_degrees)
-    and sequence.gap == site.readout_seconds
 }
 
 pub type Reply = text(Text) | nothing | quit
 pub data Refused { reason: Text }
 
 pub fn Editor.new(take site: Site, take catalog: Catalog, take sequence: Sequence) -> Editor {
-  proved require is_for_site(sequence, site)
+  proved require is_for_site(sequence, site) and sequence.gap == site.readout_seconds
 
   report = Report(sequence.night, site.clocks())
   Editor { site, catalog, sequence, waiting: [], report }
 }
 
-pub fn Editor.overview(self) -> Text {
-  lists = if @waiting.is_empty() { @report.listing(@sequence) } else { @both_lists() }
-  "{@report.heading(@site.name)}\n{lists}"
-}
+pub fn Editor.overview(self) -> Text { "{@report.heading(@site.name)}\n{@lists()}" }
 
 pub fn Editor.is_empty(self) -> Bool { @sequence.slots.is_empty() and @waiting.is_empty() }
 
@@ -53,9 +49,14 @@ fn Editor.waiting_list(self) -> Text { @report.waiting_list(@waiting, @sequence.
 
 fn Editor.both_lists(self) -> Text { "{@report.listing(@sequence)}\n{@waiting_list()}" }
 
+// The sequence, and the waiting list if anything is waiting.
+fn Editor.lists(self) -> Text {
+  if @waiting.is_empty() { @report.listing(@sequence) } else { @both_lists() }
+}
+
 fn Editor.help(self) -> Text {
   unicode.format_table(Verb.all.map(verb => [verb.usage(), Text(verb.purpose)]), [])
-    + "A LENGTH is one frame's, such as 90 or 5m, and each readout takes {@site.readout_seconds}s.\n"
+    + "A LENGTH is one frame's, such as 90 or 5m, and each readout takes {@sequence.gap}s.\n"
     + "The usual airmass limit is {@site.airmass_limit}. Filters: {@site.filters.join(" ")}"
 }
 
@@ -158,6 +159,15 @@ fn Editor.plan(edit self) -> Text {
   @both_lists()
 }
 
+// Even a shorter gap can be refused, since it pulls exposures to before their targets rise.
+fn Editor.readout(edit self, gap: Gap) -> Text {
+  @sequence = Sequence(@sequence.night, gap, @sequence.exposures()) catch refusal {
+    fail Refused { reason: @report.refusal(refusal) }
+  }
+
+  @lists()
+}
+
 // Typed into a new editor, these lines make both lists again.
 fn Editor.export(self) -> Text {
   adds = @sequence.exposures().map(exposure => command.line_for(:add, exposure))
@@ -175,7 +185,7 @@ spec fn Editor.typed_edit(self, wanted: Command) -> Edit? {
     :insert(at, request) => :insert(at, try @requested(request))
     :move(from, to) => :move(from, to)
     :delete(at) => :delete(at)
-    :want(_) | :unwant(_) | :plan | :show | :export | :find(_) | :help | :quit => none
+    :want(_) | :unwant(_) | :plan | :readout(_) | :show | :export | :find(_) | :help | :quit => none
   }
 }
 
@@ -193,7 +203,14 @@ spec fn Editor.typed_waiting(self, wanted: Command) -> [Exposure]? {
 pub fn Editor.run(edit self, line: Str) -> Reply {
   claim if fails { identical(self, old self) }
   claim identical(self, Editor { ..old self, sequence: @sequence, waiting: @waiting })
-  claim identical(@sequence.night, old @sequence.night) and @sequence.gap == old @sequence.gap
+  claim identical(@sequence.night, old @sequence.night)
+  claim @sequence.gap
+    == if succeeds and command.parse(line) returns some(:readout(gap)) {
+      gap
+    } else {
+      old @sequence.gap
+    }
+
   claim if command.parse(line) fails _ { fails }
   claim if command.parse(line) returns none { succeeds and identical(self, old self) }
   claim if command.parse(line) returns some(wanted) {
@@ -203,6 +220,10 @@ pub fn Editor.run(edit self, line: Str) -> Reply {
       succeeds and identical(@waiting, waiting) and identical(@sequence, old @sequence)
     } else if wanted is :plan and plan.make(old @sequence, old @waiting) returns made {
       succeeds and identical(@sequence, made.sequence) and identical(@waiting, made.waiting)
+    } else if wanted is :readout(gap) and fits(old @sequence.exposures(), @sequence.night, gap) {
+      succeeds
+        and identical(@sequence.exposures(), old @sequence.exposures())
+        and identical(@waiting, old @waiting)
     } else if (old self).typed_edit(wanted) is some(change) and (old @sequence).allows(change) {
       succeeds
         and identical(@sequence.exposures(), edited(old @sequence.exposures(), change))
@@ -218,6 +239,7 @@ pub fn Editor.run(edit self, line: Str) -> Reply {
       match wanted {
         :want(_) | :unwant(_) => result == :text(@waiting_list())
         :plan => result == :text(@both_lists())
+        :readout(_) => result == :text(@lists())
         else => result == :text(@report.listing(@sequence))
       }
     }
@@ -233,6 +255,7 @@ pub fn Editor.run(edit self, line: Str) -> Reply {
     :want(request) => return :text(@want(request))
     :unwant(at) => return :text(@unwant(at))
     :plan => return :text(@plan())
+    :readout(gap) => return :text(@readout(gap))
     :show => return :text(@overview())
     :export => return :text(@export())
     :find(typed) => return :text(@find(typed))

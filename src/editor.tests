@@ -319,3 +319,77 @@ test "a higher exposure is placed however high its airmass is" {
   expect editor.summary() == ["Vega V 1 2900 99999999.000"]
   expect editor.sequence.slots[0].worst > 100
 }
+
+test "readout lays the sequence out again, and the same gap again changes nothing" {
+  var editor = editor_after(["add M31 V 4 600", "add M45 B 20 30"])
+  for _ in 0..2 {
+    expect editor.reply("readout 5") == """
+      #  Start     End       Target  Filter  Count  Length  Airmass  Limit
+      1  19:04:32  19:44:47  M31     V           4    600s    1.084  2.000
+      2  19:44:52  19:56:27  M45     B          20     30s    1.060  2.000
+      10h 04m 43s left before twilight.
+      """
+  }
+}
+
+test "the gap can be made longer, or nothing, and then be put back" {
+  var editor = editor_after(["add M31 V 4 600"])
+  at_first = editor.reply("add M45 B 20 30")
+  expect editor.reply("readout 45").lines()[1..3] == [
+    "1  19:04:32  19:46:47  M31     V           4    600s    1.087  2.000",
+    "2  19:47:32  20:11:47  M45     B          20     30s    1.056  2.000",
+  ]
+
+  gapless = editor.reply("readout 0")
+  expect gapless.contains("19:04:32  19:44:32  M31") and gapless.contains("19:44:32  19:54:32  M45")
+  expect editor.reply("readout 20") == at_first and at_first.contains("20:02:12  M45")
+}
+
+test "a gap that's given first applies to later exposures, and help gives it" {
+  var editor = editor_after([])
+  expect editor.reply("readout 8") == "The sequence is empty."
+  expect editor.reply("add M31 V 3 60").contains("19:04:32  19:07:48  M31")
+  expect editor.reply("help").contains("each readout takes 8s.")
+}
+
+test "readout and show give the waiting list's start times for the new gap" {
+  var editor = editor_after(["add M31 V 4 600"])
+  expect editor.reply("want M51 V 6 600").ends_with("01:31:38 to 04:59:29")
+
+  both = """
+    #  Start     End       Target  Filter  Count  Length  Airmass  Limit
+    1  19:04:32  19:44:47  M31     V           4    600s    1.084  2.000
+    10h 16m 23s left before twilight.
+    Waiting:
+    #  Target  Filter  Count  Length  Limit  Can start
+    1  M51     V           6    600s  2.000  01:31:38 to 05:00:44
+    """
+  heading = "Kitt Peak, night of 2027-01-07: dusk 19:04:32, morning twilight 06:01:10"
+  expect editor.reply("readout 5") == both
+  expect editor.reply("show") == "{heading}\n{both}"
+}
+
+test "want and plan go by the new gap, and readout doesn't plan" {
+  var editor = editor_after([])
+  expect editor.reply("want NGC 253 V 30 30").starts_with("there's no time tonight")
+  _ = editor.run("readout 5")
+  expect editor.reply("want NGC 253 V 30 30").ends_with("19:04:32 to 19:05:23")
+  expect editor.reply("readout 5").starts_with("The sequence is empty.\nWaiting:")
+  expect editor.reply("plan").lines()[1]
+    == "1  19:04:32  19:21:57  NGC 253  V          30     30s    1.996  2.000"
+}
+
+test "a gap that would break the sequence is refused, and changes nothing" {
+  (first, second, gap, reason) = each(
+    ("M31 V 1 60", "NGC 253 V 20 30", 30, "NGC 253, as number 2, would be at airmass 2.000 at "),
+    ("M31 V 4 600", "Polaris V 10 1h", 120, "Polaris, as number 2, would run into twilight at "),
+    ("M31 V 4 600", "M42 V 3 300", 86_400, "M31, as number 1, would run into twilight at "),
+    // M42 wouldn't have risen yet.
+    ("M31 V 100 5", "M42 V 3 300", 5, "M42, as number 2, would be at airmass 2."),
+  )
+
+  var editor = editor_after(["add {first}", "add {second}", "want M51 V 6 600"])
+  before = editor.overview()
+  expect editor.reply("readout {gap}").starts_with(reason)
+  expect editor.overview() == before and editor.reply("help").contains("each readout takes 20s.")
+}

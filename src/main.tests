@@ -54,6 +54,29 @@ test "a refused want, unwant or plan sets the exit code" with scenarios {
   })
 }
 
+test "a badly typed readout is refused with the reason, and leaves the gap alone" with scenarios {
+  at_kitt_peak(() => {
+    words = each("", "5 10", "-1", "2.5", "5s", "fast", "86401")
+    reason = if words is "" | "5 10" {
+      "expected readout SECONDS"
+    } else {
+      "'{words}' isn't a number of seconds from 0 to 86400, in plain digits."
+    }
+
+    result = run_command(january, input: "readout {words}\nhelp\n")
+    expect result.exit_code == 1 and result.stdout.contains("\nRefused: {reason}\n")
+    expect result.stdout.contains("each readout takes 20s.")
+  })
+}
+
+test "readout leaves the site's file alone, so a new editor starts with its gap" with scenarios {
+  at_kitt_peak(() => {
+    expect run_command(january, input: "readout 5\n").exit_code == 0
+    expect scenarios.read_file("site.json") == site_json
+    expect run_command(january, input: "help\n").stdout.contains("each readout takes 20s.")
+  })
+}
+
 test "quit doesn't hide an earlier refusal from a script" with scenarios {
   at_kitt_peak(() => {
     expect run_command(january, input: "delete 1\nquit\n").exit_code == 1
@@ -217,6 +240,10 @@ fn after_tab(typed: Str) -> (Text, Text) {
   line = Text(screen(editor).lines()[3].trim_end().trim_prefix("> ").trim_suffix("|"))
   editor.signal(:kill)
   (line, below)
+}
+
+test "at a terminal, Tab completes readout" with scenarios {
+  at_kitt_peak(() => { expect after_tab("rea").0 == "readout " })
 }
 
 test "Tab fills in only what all of a thousand matches share" with scenarios {
