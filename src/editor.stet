@@ -172,7 +172,13 @@ fn Editor.readout(edit self, gap: Gap) -> Text {
 fn Editor.export(self) -> Text {
   adds = @sequence.exposures().map(exposure => command.line_for(:add, exposure))
   wants = @waiting.map(exposure => command.line_for(:want, exposure))
-  (["# {@report.heading(@site.name)}"] + adds + wants).join("\n")
+  readout: List<Text> = if @sequence.gap == @site.readout_seconds {
+    []
+  } else {
+    ["readout {@sequence.gap}"]
+  }
+
+  (["# {@report.heading(@site.name)}"] + readout + adds + wants).join("\n")
 }
 
 spec fn only_reads(wanted: Command) -> Bool { wanted is :show | :export | :find(_) | :help | :quit }

@@ -393,3 +393,16 @@ test "a gap that would break the sequence is refused, and changes nothing" {
   expect editor.reply("readout {gap}").starts_with(reason)
   expect editor.overview() == before and editor.reply("help").contains("each readout takes 20s.")
 }
+
+test "export gives the gap first, unless it's the site's" {
+  var editor = editor_after(["add M31 V 4 600", "readout 5", "want M51 V 6 600"])
+  lists: List<Str> = ["add M31 V 4 600 under 2.000", "want M51 V 6 600 under 2.000"]
+  expect editor.reply("export").lines()[1..] == ["readout 5"] + lists
+  _ = editor.run("readout 20")
+  expect editor.reply("export").lines()[1..] == lists
+}
+
+test "what only fits with the new gap is made again by its export" {
+  var editor = editor_after(["readout 5", "add NGC 253 V 30 30", "want NGC 253 R 30 30"])
+  expect editor_after(editor.reply("export").lines()).overview() == editor.overview()
+}

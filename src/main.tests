@@ -419,6 +419,16 @@ test "what's printed on leaving makes the same sequence in a new editor" with sc
   })
 }
 
+test "leaving prints the gap with the sequence" with scenarios {
+  at_kitt_peak(() => {
+    editor = start_command(january, has_terminal: true)
+    press(editor, "add M31 V 4 600\r", "19:45:32")
+    press(editor, "readout 5\r", "19:44:47")
+    expect leave_by(editor, control_d, "xterm")
+      == (0, ["# {heading.trim_end()}", "readout 5", "add M31 V 4 600 under 2.000"])
+  })
+}
+
 test "with its output piped, the editor draws nothing and prints plain replies" with scenarios {
   at_kitt_peak(() => {
     editor = start_command(january, has_piped_output: true, has_terminal: true)
