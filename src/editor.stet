@@ -168,17 +168,27 @@ fn Editor.readout(edit self, gap: Gap) -> Text {
   @lists()
 }
 
-// Typed into a new editor, these lines make both lists again.
+// Typed into a new editor, these lines make both lists again, with the same gap.
 fn Editor.export(self) -> Text {
+  heading = "# {@report.heading(@site.name)}"
+  readout = "readout {@sequence.gap}"
   adds = @sequence.exposures().map(exposure => command.line_for(:add, exposure))
   wants = @waiting.map(exposure => command.line_for(:want, exposure))
-  readout: List<Text> = if @sequence.gap == @site.readout_seconds {
-    []
-  } else {
-    ["readout {@sequence.gap}"]
+
+  // `want` would refuse such an exposure with this gap, but never with none. The sequence comes
+  // last, since it may not be valid with none.
+  if @waiting.any(exposure => exposure.start_times(@sequence.night, @sequence.gap).is_empty()) {
+    why = "# The waiting list comes first, since some of it needs a shorter readout."
+    return ([heading, why, "readout 0"] + wants + [readout] + adds).join("\n")
   }
 
-  (["# {@report.heading(@site.name)}"] + readout + adds + wants).join("\n")
+  opening: List<Text> = if @sequence.gap == @site.readout_seconds {
+    [heading]
+  } else {
+    [heading, readout]
+  }
+
+  (opening + adds + wants).join("\n")
 }
 
 spec fn only_reads(wanted: Command) -> Bool { wanted is :show | :export | :find(_) | :help | :quit }

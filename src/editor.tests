@@ -110,6 +110,7 @@ type Step =
   | want(name: u8, filter: u8, count: Few, length: Few, limit: airmass.Limit?)
   | unwant(at: Position)
   | plan
+  | readout(Gap)
 
 type Steps = List<Step> where it.size <= 12
 
@@ -125,6 +126,7 @@ fn Step.line(self, site: Site) -> Text {
       Step.insert(1, name, filter, count, length, limit).line(site).replace("insert 1", "want")
     :unwant(at) => "unwant {at}"
     :plan => "plan"
+    :readout(gap) => "readout {gap}"
   }
 }
 
@@ -139,6 +141,7 @@ test "whatever commands made the two lists, their export makes them again" (step
 
   for line in editor.reply("export").lines() { _ = fresh.run(line) }
   expect fresh.sequence.slots == editor.sequence.slots and fresh.waiting == editor.waiting
+  expect fresh.sequence.gap == editor.sequence.gap
 }
 
 test "an overrun counts the exposures after the first one that reaches twilight" {
@@ -404,5 +407,58 @@ test "export gives the gap first, unless it's the site's" {
 
 test "what only fits with the new gap is made again by its export" {
   var editor = editor_after(["readout 5", "add NGC 253 V 30 30", "want NGC 253 R 30 30"])
+  expect editor_after(editor.reply("export").lines()).overview() == editor.overview()
+}
+
+test "an exposure that a longer gap leaves no time for keeps its place on the waiting list" {
+  var editor = editor_after(["readout 5", "want NGC 253 V 30 30", "want M31 V 4 600"])
+  before = editor.overview()
+  expect editor.reply("readout 20").lines()[3..] == [
+    "1  NGC 253  V          30     30s  2.000  not tonight",
+    "2  M31      V           4    600s  2.000  19:04:32 to 22:24:49",
+  ]
+
+  var planned = copy editor
+  expect planned.reply("plan").ends_with("\n1  NGC 253  V          30     30s  2.000  not tonight")
+  expect planned.reply("plan").starts_with("nothing that's waiting can be placed.")
+
+  _ = editor.run("readout 5")
+  expect editor.overview() == before
+}
+
+test "an exposure that has no time to start is made again by the export" {
+  // M42 hasn't risen with no gap, so the gap can't be lowered once the sequence is there.
+  gap = each(20, 25)
+  var editor = editor_after([
+    "readout 5",
+    "want M51 V 6 600",
+    "want NGC 253 V 30 30",
+    "readout {gap}",
+    "add M31 V 100 5",
+    "add M42 V 3 300",
+  ])
+
+  lines = editor.reply("export").lines()
+  expect lines[1..] == [
+    "# The waiting list comes first, since some of it needs a shorter readout.",
+    "readout 0",
+    "want M51 V 6 600 under 2.000",
+    "want NGC 253 V 30 30 under 2.000",
+    "readout {gap}",
+    "add M31 V 100 5 under 2.000",
+    "add M42 V 3 300 under 2.000",
+  ]
+  expect editor_after(lines).overview() == editor.overview()
+}
+
+// The steps above seldom leave an exposure with no time to start, and this often does.
+test "whatever the gap is changed to, both lists last, and their export makes them again" (
+  gap: Gap,
+  count: Few,
+) {
+  var editor = editor_after(["readout 0", "add M31 V 1 60", "want NGC 253 V {count} 10"])
+  before = copy editor
+  _ = editor.run("readout {gap}")
+  expect editor.summary() == before.summary() and editor.waiting == before.waiting
   expect editor_after(editor.reply("export").lines()).overview() == editor.overview()
 }

@@ -59,6 +59,7 @@ pub fn Report.listing(self, sequence: Sequence) -> Text {
 }
 
 fn Report.stretches(self, windows: [Window]) -> Text {
+  if windows.is_empty() { return "not tonight" }
   windows.map(window => "{@time(window.first)} to {@time(window.last)}").join(", ")
 }
 
@@ -88,7 +89,7 @@ pub fn Report.visibility(self, targets: [Target], limit: airmass.Limit) -> Text 
   var rows: List<List<Text>> = [["Target", "Under airmass {limit}"]]
   for target in targets {
     times = airmass.windows(limit, @night.track(target.j2000), @night.dawn)
-    rows.push([target.name, if times.is_empty() { "not tonight" } else { @stretches(times) }])
+    rows.push([target.name, @stretches(times)])
   }
 
   unicode.format_table(rows, []).trim_end()
