@@ -140,10 +140,16 @@ def check_night(rng, site, date):
     assert sun_altitude(place, (dusk + dawn) / 2) < -site.twilight, heading
 
     stars = {name: precessed(*position, dusk) for name, position in stars.items()}
-    plan, accepted = [], 0
-    for _ in range(400):
-        command, wanted = random_edit(rng, site, plan, stars)
-        slots = list(lay_out(wanted, site, stars, dusk))
+    plan, accepted, readouts = [], 0, 0
+    for step in range(500):
+        is_readout = step % 5 == 4
+        if is_readout:
+            gap = rng.randint(0, rng.choice([10, 120, 3600]))
+            command, wanted, wanted_site = f"readout {gap}", plan, site._replace(gap=gap)
+        else:
+            command, wanted = random_edit(rng, site, plan, stars)
+            wanted_site = site
+        slots = list(lay_out(wanted, wanted_site, stars, dusk))
         margin = min((sine - 1 / it[3] for it, (_, _, sine) in zip(wanted, slots)), default=inf)
         is_in_time = all(end < dawn for _, end, _ in slots)
         lines = ask(editor, command)
@@ -159,11 +165,14 @@ def check_night(rng, site, date):
             worst = float(row[7])
             assert 1 / (worst + 0.001) - SINE_TOLERANCE < sine < 1 / worst + SINE_TOLERANCE, row
             assert worst < float(row[8]) == limit, row
-        plan, accepted = wanted, accepted + 1
+        plan, site = wanted, wanted_site
+        accepted += not is_readout
+        readouts += is_readout
 
     editor.stdin.close()
     assert editor.wait() == 1 and accepted >= 20, (heading, accepted)
-    print(heading.strip(), f"({accepted} edits accepted)")
+    assert 10 <= readouts < 100, (heading, readouts)
+    print(heading.strip(), f"({accepted} edits and {readouts} readouts accepted)")
 
 
 for site, date in NIGHTS:
