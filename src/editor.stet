@@ -20,6 +20,8 @@ pub type Editor {
   report: Report,
 }
   claim @waiting.size <= max_waiting
+  // Whatever the gap has been changed to, `want` would take each again after `readout 0`.
+  claim every exposure in @waiting { exposure.can_start(@sequence.night, 0) }
   claim is_for_site(@sequence, @site)
   // Times are printed for the night that was planned.
   claim identical(@report.night, @sequence.night)
@@ -36,6 +38,7 @@ pub data Refused { reason: Text }
 
 pub fn Editor.new(take site: Site, take catalog: Catalog, take sequence: Sequence) -> Editor {
   proved require is_for_site(sequence, site) and sequence.gap == site.readout_seconds
+  claim result.sequence.gap == result.site.readout_seconds
 
   report = Report(sequence.night, site.clocks())
   Editor { site, catalog, sequence, waiting: [], report }
@@ -137,6 +140,7 @@ fn Editor.want(edit self, request: Request) -> Text {
     }
   }
 
+  proof sequence.can_start_with_no_gap(exposure, @sequence.night, @sequence.gap)
   @waiting.push(exposure)
   @waiting_list()
 }

@@ -40,6 +40,9 @@ pub spec fn is_result(
 // The waiting exposures that aren't in the order, in their own order.
 pub spec fn unplaced(waiting: [Exposure], order: [Size], kept: Size) -> [Exposure] {
   claim result.size <= waiting.size
+  claim every left in result {
+    any exposure in waiting { identical(left, exposure) }
+  }
 
   last = waiting.last() else return []
   earlier = unplaced(waiting[..waiting.size - 1], order, kept)
