@@ -35,8 +35,9 @@ The Airmass column is each exposure's worst.
 | `want TARGET FILTER COUNT LENGTH [under AIRMASS]` | Puts them at the end of the waiting list. |
 | `unwant N` | Takes number N off the waiting list. |
 | `plan` | Fits what's waiting into the sequence. |
+| `readout SECONDS` | Sets the readout gap for the whole night. |
 | `show` | Prints the sequence, and anything that's waiting. |
-| `export` | Prints them as `add` and `want` commands. |
+| `export` | Prints them as `add` and `want` commands, with a `readout` if that's needed. |
 | `find [NAME]` | Lists the best matches, and when each is under the site's limit. |
 | `help`, `quit` | Ctrl-D quits too. |
 
@@ -83,6 +84,27 @@ rises. Of all the valid results, it chooses by these steps:
 100, if nothing is waiting, or if nothing can be placed. Its answer is exact, and comes inside 10
 seconds. A list of twelve took 0.03 s, and 16 among 100 in a polar night took about 1 s and 110 MB.
 
+## Changing the readout time
+
+`readout SECONDS` sets the gap between frames, and between one exposure and the next, for the whole
+night from dusk on. SECONDS is from 0 to 86400, in plain digits. It applies to the exposures that you
+have and to all later ones, until you give another. `help` gives the gap that's in force. The site's
+file isn't changed, so a new editor starts with the gap that's in it.
+
+    > add M31 V 4 600
+    > add M45 B 20 30
+    > readout 5
+    #  Start     End       Target  Filter  Count  Length  Airmass  Limit
+    1  19:04:32  19:44:47  M31     V           4    600s    1.084  2.000
+    2  19:44:52  19:56:27  M45     B          20     30s    1.060  2.000
+    10h 04m 43s left before twilight.
+
+If anything is waiting, that list follows, with its times for the new gap. `readout` doesn't run `plan`.
+
+Like any edit, it's refused if the sequence would reach an airmass limit or run into twilight. That can
+happen with a shorter gap too, if a target wouldn't have risen yet. The waiting list never stops it: an
+exposure that no longer has a time to start goes on waiting, and its "Can start" is `not tonight`.
+
 ## Your own site
 
 Copy the two files in example/.
@@ -98,8 +120,8 @@ accepted, and shows only as a dusk at the wrong time.
 ## How sure it is
 
 **Proved,** for any site, catalog, sequence and command:
-- The first exposure starts at dusk, and each later one exactly one of the site's readout gaps after
-  the one before it ends. No two overlap.
+- The first exposure starts at dusk, and each later one exactly one readout gap after the one before
+  it ends. No two overlap. The gap is the site's at first, and only an accepted `readout` changes it.
 - Each is under its limit at every whole second from its start to its end, and the worst airmass
   that's kept for it is the highest of those. Its limit is the one that was typed, or else the site's.
 - The last one ends before morning twilight. At every whole second of every exposure, the Sun is
@@ -108,11 +130,15 @@ accepted, and shows only as a dusk at the wrong time.
 - An `add`, `insert`, `move` or `delete` is accepted just when its target, filter and positions exist,
   and the result keeps those rules. It then makes that change to the list of exposures, and no other.
   It leaves the waiting list alone.
+- A `readout` is accepted just when the sequence keeps those rules with the new gap. That's then the gap
+  by which the sequence is timed, and by which edits, `want` and `plan` are judged. It adds, drops,
+  reorders and alters no exposure in either list.
 - A `want` is accepted just when its target and filter exist, fewer than 16 are waiting, and it could
   start at some second. An `unwant` is accepted just when its number exists. Each makes just that
   change to the waiting list, and leaves the sequence alone.
 - The stretches that are worked out for "Can start" are exactly the seconds at which the exposure could
-  start, stay under its limit and end before twilight.
+  start, stay under its limit and end before twilight. Whatever is waiting has some such second with a
+  gap of 0.
 - `plan` loses, repeats and alters nothing. Each exposure ends up in just one of the two lists. Those
   that were in the sequence stay there in their order, and those that go on waiting keep theirs.
 - `plan` never leaves an exposure waiting that some valid result would place along with all the higher
@@ -120,8 +146,8 @@ accepted, and shows only as a dusk at the wrong time.
   or has the same total and wins by step 3.
 - `plan` is refused just when nothing is waiting, the sequence has more than 100 exposures, or no valid
   result places anything.
-- A refused command leaves both lists exactly as they were. So do `show`, `export`, `find`, `help` and
-  a blank line, which are never refused once they've been read as such.
+- A refused command leaves both lists and the gap exactly as they were. So do `show`, `export`, `find`,
+  `help` and a blank line, which are never refused once they've been read as such.
 - When an edit is refused for airmass or twilight, the exposure that's blamed would break that rule.
   An overrun is worked out from the end of the whole sequence.
 - An exact name finds its own target in the catalog. Any other name finds a target just when it's the
@@ -149,5 +175,6 @@ accepted, and shows only as a dusk at the wrong time.
 **Only tested:** the astronomy, which is compared with textbook examples and with a separate
 calculation at six sites. So are reading the files and commands, which night is tonight and which noon
 a date's night follows, that `find` is given the site's limit, the rest of ranking and completing
-names, the prompt, the exit codes, how long `plan` takes, and all that's printed. That includes what's
-exported or printed when you leave, and that it makes both lists again.
+names, the prompt, the exit codes, how long `plan` takes, and all that's printed. That includes that
+`help` and "Can start" are given the gap that's in force, what's exported or printed when you leave, and
+that it makes both lists again, with the same gap.
