@@ -29,9 +29,7 @@
   200 s. The last frame's readout may run into twilight.
 - Each exposure has its own airmass limit, which is the site's unless the observer gives another.
 - Twilight is when the Sun is 18° below the horizon, unless the site says otherwise.
-- Lengths and the gap are whole seconds. `readout` takes 0 to 86400 in plain digits, with no unit.
-- `readout` sets the gap for the whole night, from dusk on, and doesn't run `plan`. It's refused, as
-  any edit is, if the sequence would then break rule 2 or 3. A new editor starts with the site's gap.
+- Lengths and the gap are whole seconds.
 - `export` has a `readout` line before the `add` lines if the gap isn't the site's. If something that's
   waiting can't start with that gap, the `want` lines come first, after `readout 0`.
 - Airmass is the secant of the zenith angle, with no refraction, so it errs on the high side. It's
