@@ -64,6 +64,8 @@
 - Refusals go to standard output with the other replies, and later lines still run.
 - At a terminal, Ctrl-C drops the line that's being typed. It never ends the editor, or stops a
   command or a paste that's already running. History lasts for one session.
+- At the prompt, keys that are typed while a command or a paste is running, Ctrl-D and Ctrl-Z among
+  them, take effect when it's done.
 - At any terminal, `quit` and Ctrl-D ask nothing. Unless both lists are empty, they first print what
   `export` would, even straight after an export. With piped commands they print nothing.
 - A dumb terminal exits with 0 as any other does, even after a refusal.

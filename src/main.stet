@@ -93,6 +93,19 @@ fn leave<E>(edit editor: Editor, print: fn(Str) fails E) {
   if not editor.is_empty() { _ = run_line(edit editor, "export", print) }
 }
 
+// Left alone, the prompt would put the terminal back in line mode after each line. A Ctrl-D that's
+// typed in that mode is lost when the keys become raw again.
+type StayRaw {}
+
+StayRaw is screen_io.ScreenIo {
+  fn hold(self) {}
+  fn release(self) {}
+  forward size, palette, is_full_screen, draw, write, read, wait_for_resize, suspend
+}
+
+// On a raw terminal, a line feed doesn't return to the left edge.
+fn print_raw(reply: Str) { Console.print(reply.replace("\n", "\r\n") + "\r") }
+
 fn run_prompt(edit editor: Editor) {
   var input = prompt.Input.new("> ", [])
   loop {
@@ -102,7 +115,7 @@ fn run_prompt(edit editor: Editor) {
 
     match typed {
       :text(text) => for line in text.lines() {
-        if run_line(edit editor, line, reply => Console.print(reply)) is :quit { return }
+        if run_line(edit editor, line, print_raw) is :quit { return }
       }
       :interrupted => {}
       :eof => return
@@ -136,13 +149,15 @@ fn run_without_prompt(edit editor: Editor) {
   })
 }
 
-// Ctrl-C is a key while the prompt waits for a line. At other times it's a signal, which would end
-// the editor and lose the sequence.
+// Ctrl-C is a key while the terminal is held. At other times it's a signal, which would end the
+// editor and lose the sequence.
 fn run_at_terminal(edit editor: Editor) {
   terminal.prompt(screen => with screen_io.ScreenIo = screen {
     // This has to be the inner one, or `terminal.prompt` would get the signal first.
     sockets.ignore_signals([:int], () => {
-      run_prompt(edit editor)
+      screen_io.ScreenIo.hold()
+      with screen_io.ScreenIo = StayRaw {} { run_prompt(edit editor) }
+      screen_io.ScreenIo.release()
       leave(edit editor, reply => Console.print(reply))
     })
   }) catch terminal.NoTerminal(_) {

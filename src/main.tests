@@ -303,8 +303,8 @@ test "a dumb terminal gets plain lines" with scenarios {
   })
 }
 
-// Keys are only raw while the prompt waits for a line. At any other time, and always at a dumb
-// terminal, Ctrl-C arrives as a signal.
+// Just before and after the prompt has the keys, and always at a dumb terminal, Ctrl-C arrives as a
+// signal.
 test "Ctrl-C keeps the sequence even when it arrives as a signal" with scenarios {
   at_kitt_peak(() => {
     editor = start_command("TERM={each("xterm", "dumb")} {january}", has_terminal: true)

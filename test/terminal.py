@@ -5,6 +5,7 @@ This shows what the simulated one can't: a second program that writes to it, and
 """
 import os
 import pty
+import re
 import select
 import signal
 import time
@@ -33,6 +34,10 @@ class Session:
         while expected not in self.screen[start:]:
             assert select.select([self.terminal], [], [], 30)[0], self.screen
             self.screen += os.read(self.terminal, 65536)
+
+    def wait_for_prompt(self):
+        if b">" not in self.screen:
+            self.press(b"", b">")
 
     def leave(self, keys):
         """Returns the lines of the screen."""
@@ -80,6 +85,20 @@ def control_c_keeps_the_sequence(pipeline, is_logged):
     assert sum(b"only shown here" in row for row in screen) == (0 if is_logged else 1), screen
 
 
+def keys_wait_for_a_running_command(keys, exposures):
+    session = Session("")
+    session.wait_for_prompt()
+
+    # The replies are far more than a terminal buffers, so the paste can't end until they're read.
+    paste = b"\x1b[200~" + b"add M31 V 1 60\r" * 100 + b"\x1b[201~\r"
+    session.press(paste, b"left before twilight.")
+    screen = session.leave(keys)
+
+    # The prompt draws with bare line feeds, but follows each with an escape sequence.
+    assert not any(re.search(b"\n[^\x1b]", row) for row in screen), "a reply is misaligned"
+    assert screen.count(ADD_M31) == exposures, screen[-110:]
+
+
 def tab_and_leaving_with_200_000_targets():
     with open("large.csv", "w") as catalog:
         catalog.write("name,ra,dec\n")
@@ -96,4 +115,7 @@ tables_start_at_the_left_edge(b"\x04")
 control_c_keeps_the_sequence("| tee -i log", is_logged=True)
 control_c_keeps_the_sequence("| tee log", is_logged=False)
 control_c_keeps_the_sequence("2>&1 | tee log", is_logged=False)
+keys_wait_for_a_running_command(b"\x04", exposures=100)
+keys_wait_for_a_running_command(b"delete 1\r\x04", exposures=99)
+keys_wait_for_a_running_command(b"delete 1\x03quit\r", exposures=100)
 tab_and_leaving_with_200_000_targets()
