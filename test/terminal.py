@@ -105,7 +105,7 @@ def tab_and_leaving_with_200_000_targets():
         catalog.writelines(f"HD {number},01:00,+40:00\n" for number in range(1_000_000, 1_200_000))
 
     session = Session("", "large.csv")
-    session.press(b"", b">")
+    session.wait_for_prompt()
     session.press(b"add hd\t199999 V 1 60\r", b"left before twilight.")
     assert b"add HD 1199999 V 1 60 under 2.000" in session.leave(b"\x04")
 
