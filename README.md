@@ -120,61 +120,69 @@ accepted, and shows only as a dusk at the wrong time.
 ## How sure it is
 
 **Proved,** for any site, catalog, sequence and command:
+
+*The sequence*
 - The first exposure starts at dusk, and each later one exactly one readout gap after the one before
   it ends. No two overlap. The gap is the site's at first, and only an accepted `readout` changes it.
-- Each is under its limit at every whole second from its start to its end, and the worst airmass
-  that's kept for it is the highest of those. Its limit is the one that was typed, or else the site's.
+- Each exposure is under its limit at every whole second from its start to its end, and its worst
+  airmass is the highest at those seconds. Its limit is the one that you typed, or else the site's.
 - The last one ends before morning twilight. At every whole second of every exposure, the Sun is
   further down than the site's `twilight_degrees`.
 - The search for a night finds the longest darkness in the 24 hours from its noon, if there's any.
-- An `add`, `insert`, `move` or `delete` is accepted just when its target, filter and positions exist,
-  and the result keeps those rules. It then makes that change to the list of exposures, and no other.
-  It leaves the waiting list alone.
-- A `readout` is accepted just when the sequence keeps those rules with the new gap. That's then the gap
-  by which the sequence is timed, and by which edits, `want` and `plan` are judged. It adds, drops,
-  reorders and alters no exposure in either list.
+
+*Changing it*
+- An `add`, `insert`, `move` or `delete` is accepted just when its target, filter and numbers exist,
+  and the result keeps the rules above. It makes that change and no other, and leaves the waiting list
+  alone.
+- A `readout` is accepted just when the sequence keeps those rules with the new gap. The sequence is
+  then timed by that gap, and edits, `want` and `plan` go by it. It adds, drops, reorders and alters no
+  exposure in either list.
+- A refused command leaves both lists and the gap exactly as they were. So do `show`, `export`, `find`,
+  `help` and a blank line, which are never refused if they're typed correctly.
+- When a sequence fails the check for airmass or twilight, the check blames an exposure that does
+  break that rule. For twilight, it also finds when the whole sequence would end. That the refusal you
+  see passes this on, with the right airmass or overrun, is only tested.
+
+*The waiting list*
 - A `want` is accepted just when its target and filter exist, fewer than 16 are waiting, and it could
   start at some second. An `unwant` is accepted just when its number exists. Each makes just that
   change to the waiting list, and leaves the sequence alone.
-- The stretches that are worked out for "Can start" are exactly the seconds at which the exposure could
-  start, stay under its limit and end before twilight. Whatever is waiting has some such second with a
-  gap of 0.
+- The times that are worked out for "Can start" are exactly the seconds at which the exposure could
+  start, stay under its limit and end before twilight. Even one that shows `not tonight` could start
+  after `readout 0`.
 - `plan` loses, repeats and alters nothing. Each exposure ends up in just one of the two lists. Those
   that were in the sequence stay there in their order, and those that go on waiting keep theirs.
-- `plan` never leaves an exposure waiting that some valid result would place along with all the higher
-  ones that it placed. No valid result that places the same ones has a lower total of worst airmasses,
-  or has the same total and wins by step 3.
+- `plan` gives the best valid result, by the three steps under "Having the order worked out". So it
+  never leaves an exposure waiting that could be placed along with all the higher ones that it placed.
 - `plan` is refused just when nothing is waiting, the sequence has more than 100 exposures, or no valid
   result places anything.
-- A refused command leaves both lists and the gap exactly as they were. So do `show`, `export`, `find`,
-  `help` and a blank line, which are never refused once they've been read as such.
-- When an edit is refused for airmass or twilight, the exposure that's blamed would break that rule.
-  An overrun is worked out from the end of the whole sequence.
-- An exact name finds its own target in the catalog. Any other name finds a target just when it's the
-  same name as that one's and no other's, so the editor never picks one of two. A search for such a
-  name gives its target first.
-- The step that shortens Tab's list leaves at most 20 names. If they share a beginning that's longer
-  than what was typed, so does every match that it was given. That it's given all the matches, and
-  that the prompt fills in no more than the list shares, are only tested.
+
+*Names and the prompt*
+- A name that's typed exactly as in the catalog finds that target. Any other spelling finds a target
+  just when it's the same name as that one's and no other's, so the editor never picks one of two. A
+  search puts the target that's found this way first.
+- The times that are worked out for `find` are exactly the seconds of the night at which a target is
+  under the limit. That the site's limit is the one used is only tested.
+- Tab's list of targets has at most 20 names. If they share a beginning that's longer than what you
+  typed, so does every match that was found. Finding the matches, and what's then put on your line, are
+  only tested. A second Tab puts the list's first name there, whatever else matches, and Esc undoes that.
 - The prompt, with its Tab and history, is only used when the output is a terminal.
-- The stretches that are worked out for `find` are exactly the seconds of the night at which a target
-  is under the limit that they're given.
 
 **Where the proofs stop:**
-- They take the altitude of the Sun and of a target from the astronomy, and say nothing of whether
-  that's right, or of the instants between two whole seconds. From an altitude's sine on, the airmass
-  is proved to be rounded down.
+- They trust the astronomy for how high a target is, and for whether the Sun is far enough down. That
+  the airmass for that height is rounded down is proved.
+- They say nothing of the instants between two whole seconds.
 - They start from a command and files that have already been read, and end before the printing.
-- They take from the code which spellings are the same name. That this ignores case and spaces and
+- They trust the code for which spellings are the same name. That it ignores case and spaces and
   nothing else, so that `ngc891` is NGC 891, is only tested.
-- They cover calls that return, and don't rule out a crash, which would lose the sequence. All that's
-  proved about airmass assumes that `airmass.at` returns. It checks on every call that the altitude is
-  a number, and panics if it isn't. That no catalog position causes this is only tested. The search for
-  a night has a like check of the site's longitude.
+- They don't rule out a crash, which would lose both lists. The editor checks each altitude, and the
+  site's longitude, as it uses them, and crashes if one isn't a number. That no catalog or site causes
+  this is only tested.
 
-**Only tested:** the astronomy, which is compared with textbook examples and with a separate
-calculation at six sites. So are reading the files and commands, which night is tonight and which noon
-a date's night follows, that `find` is given the site's limit, the rest of ranking and completing
-names, the prompt, the exit codes, how long `plan` takes, and all that's printed. That includes that
-`help` and "Can start" are given the gap that's in force, what's exported or printed when you leave, and
-that it makes both lists again, with the same gap.
+**Only tested,** besides what's named above:
+- The astronomy, which is compared with textbook examples and with a separate calculation at six sites.
+- Which night is tonight, and which noon a date's night follows.
+- Reading the files and commands, ranking and completing names, the prompt and the exit codes.
+- All that's printed, including that `help` and "Can start" use the gap that's in force.
+- That what's exported, or printed when you leave, makes both lists again with the same gap.
+- How long `plan` takes.
