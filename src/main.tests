@@ -193,6 +193,7 @@ fn press(editor: HostProcess, keys: Str, expected: Str) {
 }
 
 const up_arrow = "\u{1b}[A"
+const shift_tab = "\u{1b}[Z"
 const control_c = "\u{3}"
 const control_d = "\u{4}"
 
@@ -227,11 +228,11 @@ test "at a terminal, Tab leaves one of the site's filters in place" with scenari
 fn write_catalog(names: [Text]) { scenarios.write_file("catalog.csv", catalog_of(names)) }
 
 // Types the text and Tab at a new editor. Returns the line that this leaves, and the rows below it.
-fn after_tab(typed: Str) -> (Text, Text) {
+fn after_tab(typed: Str, tabs: Str = "\t") -> (Text, Text) {
   editor = start_command(january, has_terminal: true)
   press(editor, "", ">")
   press(editor, typed, "> {typed}".trim_end())
-  editor.type_text("\t")
+  editor.type_text(tabs)
   expect editor.wait_for_exit(1s) is none
   below = screen(editor).lines()[4..].join("\n")
 
@@ -281,6 +282,45 @@ test "Tab doesn't turn a target and its filter into another target" with scenari
   at_kitt_peak(() => {
     write_catalog(["Vega", "Vega Variable"])
     expect after_tab("add Vega V").0 == "add Vega V"
+  })
+}
+
+test "more Tabs and Shift-Tab pick nothing from the list" with scenarios {
+  at_kitt_peak(() => {
+    rows = series("TOI-", 1000, 5999).map(name => "{name},02:00:00,+60:00:00\n")
+    scenarios.write_file("catalog.csv", "name,ra,dec\n" + rows.join(""))
+    editor = start_command(january, has_terminal: true)
+    press(editor, "", ">")
+    press(editor, "add TOI-2", "> add TOI-2")
+    for key in ["\t", "\t", "\t", "\t", "\t", shift_tab] {
+      editor.type_text(key)
+      expect editor.wait_for_exit(1s) is none
+      expect screen(editor).lines()[3].trim_end() == "> add TOI-2"
+      expect screen(editor).lines()[4..].join("\n").count("TOI-") == 20
+    }
+
+    press(editor, "345 V 1 60\r", "1  19:04:32  19:05:32  TOI-2345")
+  })
+}
+
+test "a name can be finished after two Tabs, however fast they come" with scenarios {
+  at_kitt_peak(() => {
+    editor = start_command(january, has_terminal: true)
+    press(editor, "", ">")
+    pause = each(0s, 1s)
+    for keys in ["add ngc 2", "\t", "\t", "53 V 1 60\r"] {
+      editor.type_text(keys)
+      if pause > 0s { expect editor.wait_for_exit(pause) is none }
+    }
+
+    press(editor, "", "NGC 253  V           1     60s    1.933")
+  })
+}
+
+test "a second Tab leaves a whole name, or an empty line, as it is" with scenarios {
+  at_kitt_peak(() => {
+    expect after_tab("add orineb", each("\t", "\t\t")).0 == "add Orion Nebula "
+    expect after_tab("", "\t\t").0 == ""
   })
 }
 
