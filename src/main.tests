@@ -324,6 +324,63 @@ test "a second Tab leaves a whole name, or an empty line, as it is" with scenari
   })
 }
 
+// Keys that type nothing, as terminals send them. Esc is in the form that begins no other key.
+table Idle  | bytes: Str {
+  tab       | "\t"
+  coded_tab | "\u{1b}[9u"
+  shift_tab | shift_tab
+  alt_tab   | "\u{1b}\t"
+  escape    | "\u{1b}[27u"
+  up        | up_arrow
+  down      | "\u{1b}[B"
+  right     | "\u{1b}[C"
+  f5        | "\u{1b}[15~"
+  quit      | "\u{1c}"
+}
+
+table Begun | text: Str {
+  nothing   | ""
+  verb      | "in"
+  no_name   | "want "
+  shared    | "add TOI"
+  many      | "add TOI-2"
+  two       | "insert 1 ngc 2"
+  single    | "find orineb"
+}
+
+// Types the text again before each run of keys, and returns the lines that they leave.
+fn lines_after(typed: Str, runs: [Text]) -> List<Text> {
+  editor = start_command(january, has_terminal: true)
+  press(editor, "", ">")
+
+  // A mark shows where each line ends, and Ctrl-C leaves it on the screen.
+  editor.type_text(runs.map(keys => "{typed}{keys}|{control_c}").join("") + control_d)
+  expect editor.wait_for_exit(1m) == 0
+  var pane = tui.Pane.new(80, 200, 0)
+  _ = pane.push(editor.terminal_output().bytes)
+  shown = pane.frame(0).text()
+  lines = shown.lines().filter(row => row.has('|')).map(row => Text(row.cut('|').0[2..]))
+  expect lines.size == runs.size
+  lines
+}
+
+test "no run of keys fills in more than first Tabs would" with scenarios {
+  at_kitt_peak(() => {
+    write_catalog(series("TOI-", 1990, 2020) + ["NGC 253", "NGC 2403", "Orion Nebula"])
+    typed = each(Begun.all).text
+
+    // Each of these is what a new editor's first Tab makes of the one before.
+    var line = Text(typed), allowed = List<Text>()
+    for _ in 0..3 {
+      line = after_tab(line).0
+      allowed.push(line)
+    }
+
+    runs = Idle.all.flat_map(first => Idle.all.map(second => "\t{first.bytes}{second.bytes}"))
+    for filled in lines_after(typed, runs) { expect allowed.has(filled) }
+  })
+}
+
 test "each line of a paste is a command" with scenarios {
   at_kitt_peak(() => {
     editor = start_command(january, has_terminal: true)
