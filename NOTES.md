@@ -14,7 +14,7 @@
 5. An edit that keeps these rules is accepted, and does what I asked and nothing else.
 6. The worst airmass that I'm shown is the worst of the whole exposure.
 7. I never get a target that I didn't name.
-8. Tab never fills in anything that rules out a target that matched what I'd typed.
+8. No number of Tabs fills in anything that rules out a target that matched what I'd typed.
 9. What's exported, or printed when I leave a terminal, given to a new editor for the same site,
    catalog and night, makes exactly the sequence and the waiting list that I had, with the same times.
 10. `plan` never leaves an exposure waiting that some valid result would place along with all the
@@ -53,6 +53,8 @@
 - `find` gives the 20 best matches. A whole name's own target comes first, as it does for Tab.
 - Tab completes a single match in full. Of several, it fills in only a beginning that they all share,
   however many they are. Otherwise the line stays, and it lists at most 20, with the best first.
+- Every Tab does what a first Tab would on that line, for commands' names too. Shift-Tab does the same
+  straight after a Tab, and otherwise nothing. Any other key closes the list.
 - Once a line has a whole name and a filter, Tab only offers names that begin with both. If filling
   those in would rule out another match, the line stays, and that match is listed after them.
 - `want` is read, checked and completed as `add` is, and allows repeats.

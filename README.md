@@ -12,7 +12,8 @@ order.
 
 Without `--date` it plans tonight. Tab completes a command or a target, even from an abbreviation
 such as `orineb`. If several names match, it fills in only a beginning that they all share, or else
-lists up to 20, with the best first. Up and Ctrl-R recall earlier commands.
+lists up to 20, with the best first. The list is only to be read, so no key picks from it. Up and
+Ctrl-R recall earlier commands.
 
     Kitt Peak, night of 2027-01-07: dusk 19:04:32, morning twilight 06:01:10
     The sequence is empty.
@@ -165,7 +166,7 @@ accepted, and shows only as a dusk at the wrong time.
   under the limit. That the site's limit is the one used is only tested.
 - Tab's list of targets has at most 20 names. If they share a beginning that's longer than what you
   typed, so does every match that was found. Finding the matches, and what's then put on your line, are
-  only tested. A second Tab puts the list's first name there, whatever else matches, and Esc undoes that.
+  only tested. So is that further Tabs fill in no more than a first one would.
 - The prompt, with its Tab and history, is only used when the output is a terminal.
 
 **Where the proofs stop:**

@@ -11,6 +11,7 @@ import ./catalog
 import ./completion
 import ./editor { Editor }
 import ./night
+import ./prompt_keys { Keys }
 import ./sequence { Sequence }
 import ./site
 
@@ -93,25 +94,16 @@ fn leave<E>(edit editor: Editor, print: fn(Str) fails E) {
   if not editor.is_empty() { _ = run_line(edit editor, "export", print) }
 }
 
-// Left alone, the prompt would put the terminal back in line mode after each line. A Ctrl-D that's
-// typed in that mode is lost when the keys become raw again.
-type StayRaw {}
-
-StayRaw is screen_io.ScreenIo {
-  fn hold(self) {}
-  fn release(self) {}
-  forward size, palette, is_full_screen, draw, write, read, wait_for_resize, suspend
-}
-
 // On a raw terminal, a line feed doesn't return to the left edge.
 fn print_raw(reply: Str) { Console.print(reply.replace("\n", "\r\n") + "\r") }
 
 fn run_prompt(edit editor: Editor) {
   var input = prompt.Input.new("> ", [])
   loop {
-    typed = input.read(
-      complete: before => completion.complete(editor.catalog, editor.site.filters, before)
-    )
+    typed = input.read(complete: before => {
+      Keys.note_tab()
+      completion.complete(editor.catalog, editor.site.filters, before)
+    })
 
     match typed {
       :text(text) => for line in text.lines() {
@@ -156,7 +148,10 @@ fn run_at_terminal(edit editor: Editor) {
     // This has to be the inner one, or `terminal.prompt` would get the signal first.
     sockets.ignore_signals([:int], () => {
       screen_io.ScreenIo.hold()
-      with screen_io.ScreenIo = StayRaw {} { run_prompt(edit editor) }
+      with Keys = prompt_keys.Unread.new() {
+        with screen_io.ScreenIo = prompt_keys.Screen {} { run_prompt(edit editor) }
+      }
+
       screen_io.ScreenIo.release()
       leave(edit editor, reply => Console.print(reply))
     })
