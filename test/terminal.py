@@ -11,19 +11,29 @@ import signal
 import time
 
 EXAMPLE = os.path.join(os.path.dirname(os.path.abspath(__file__)), "..", "example")
-EDITOR = '"$PROGRAM" "$EXAMPLE/site.json" "$CATALOG" --date 2027-01-07'
+EDITOR = '(echo $BASHPID > pid; exec "$PROGRAM" "$EXAMPLE/site.json" "$CATALOG" --date 2027-01-07)'
 ADD_M31 = b"add M31 V 1 60 under 2.000"
+HEADING = b"# Kitt Peak, night of 2027-01-07: dusk 19:04:32, morning twilight 06:01:10"
+BOTH_LISTS = [HEADING, b"add M31 V 4 600 under 2.000", b"want M51 V 6 600 under 2.000"]
+
+# The kinds of terminal, each as what follows the command, and TERM.
+PROMPT, DUMB, TEE = ("", "xterm"), ("", "dumb"), ("| tee -i log", "xterm")
 
 
 class Session:
-    def __init__(self, pipeline, catalog=os.path.join(EXAMPLE, "catalog.csv")):
+    def __init__(self, pipeline, term="xterm", catalog=os.path.join(EXAMPLE, "catalog.csv")):
         self.screen = b""
         self.pid, self.terminal = pty.fork()
         if self.pid == 0:
             signal.signal(signal.SIGINT, signal.SIG_DFL)
-            # The trap keeps the shell alive at Ctrl-C, as an interactive one would be.
-            script = f'trap : INT; {EDITOR} {pipeline}; echo "exit ${{PIPESTATUS[0]}}."'
-            os.environ.update(TERM="xterm", EXAMPLE=EXAMPLE, CATALOG=catalog)
+            signal.signal(signal.SIGQUIT, signal.SIG_DFL)
+            # The trap keeps the shell alive at Ctrl-C, as an interactive one would be. What it says
+            # of a signal is left off the screen.
+            script = (
+                f"trap : INT QUIT; ulimit -c 0; stty -g > before; exec 3>&2 2> /dev/null; "
+                f'{EDITOR} 2>&3 {pipeline}; code=${{PIPESTATUS[0]}}; stty -g > after; echo "exit $code."'
+            )
+            os.environ.update(TERM=term, EXAMPLE=EXAMPLE, CATALOG=catalog)
             os.execvp("bash", ["bash", "-c", script])
         self.press(b"", b"Type help")
 
@@ -39,24 +49,34 @@ class Session:
         if b">" not in self.screen:
             self.press(b"", b">")
 
-    def leave(self, keys):
+    def signal(self, number):
+        """Sends the signal to the editor alone."""
+        os.kill(int(read_lines("pid")[0]), number)
+
+    def leave(self, keys, exit_code=0):
         """Returns the lines of the screen."""
-        self.press(keys, b"exit 0.")
+        self.press(keys, b"exit %d.\r\n" % exit_code)
         os.waitpid(self.pid, 0)
         os.close(self.terminal)
+        assert read_lines("after") == read_lines("before"), "the terminal's settings have changed"
         return self.screen.split(b"\r\n")
 
 
-def read_log():
-    with open("log", "rb") as log:
-        return log.read().split(b"\n")[:-1]
+def read_lines(name):
+    with open(name, "rb") as file:
+        return file.read().split(b"\n")[:-1]
+
+
+def last_rows(screen):
+    """Returns the rows that the editor left, each from where the cursor was last at the left edge."""
+    return [re.sub(rb"\x1b\[[0-?]*[@-~]", b"", row).split(b"\r")[-1] for row in screen[:-2]]
 
 
 def tables_start_at_the_left_edge(keys):
     session = Session("| tee log")
     for _ in range(10):
         session.press(b"add M31 V 1 60\r", b"left before twilight.")
-    screen, log = session.leave(keys), read_log()
+    screen, log = session.leave(keys), read_lines("log")
 
     # A line feed with no carriage return would leave the cursor in its column.
     assert not any(b"\n" in row for row in screen), "a line doesn't start at the left edge"
@@ -77,7 +97,7 @@ def control_c_keeps_the_sequence(pipeline, is_logged):
     session.press(b"\x03", b"^C")
     time.sleep(1)  # A reply that tee took just before it ended would be lost with it.
     session.press(b"add M33 V 1 60\r", b"2  19:05:52  19:06:52  M33")
-    screen, log = session.leave(b"\x04"), read_log()
+    screen, log = session.leave(b"\x04"), read_lines("log")
 
     exported = [ADD_M31, b"add M33 V 1 60 under 2.000"]
     assert screen[screen.index(ADD_M31):][:2] == exported, screen
@@ -99,12 +119,33 @@ def keys_wait_for_a_running_command(keys, exposures):
     assert screen.count(ADD_M31) == exposures, screen[-110:]
 
 
+def a_signal_prints_both_lists(kind, number):
+    session = Session(*kind)
+    session.press(b"add M31 V 4 600\r", b"left before twilight.")
+    session.press(b"want M51 V 6 600\r", b"04:59:29")
+    session.signal(number)
+    screen = session.leave(b"", exit_code=128 + number)
+    assert last_rows(screen)[-3:] == BOTH_LISTS, screen
+    assert kind != TEE or read_lines("log")[-3:] == BOTH_LISTS
+
+
+def control_backslash_keeps_both_lists(kind):
+    session = Session(*kind)
+    session.press(b"add M31 V 4 600\r", b"left before twilight.")
+    session.press(b"\x1c", b"")
+    time.sleep(0.5)
+    session.press(b"want M51 V 6 600\r", b"04:59:29")
+    screen = session.leave(b"\x04")
+    assert last_rows(screen)[-3:] == BOTH_LISTS, screen
+    assert b".stet:" not in session.screen, screen
+
+
 def tab_and_leaving_with_200_000_targets():
     with open("large.csv", "w") as catalog:
         catalog.write("name,ra,dec\n")
         catalog.writelines(f"HD {number},01:00,+40:00\n" for number in range(1_000_000, 1_200_000))
 
-    session = Session("", "large.csv")
+    session = Session("", catalog="large.csv")
     session.wait_for_prompt()
     session.press(b"add hd\t199999 V 1 60\r", b"left before twilight.")
     assert b"add HD 1199999 V 1 60 under 2.000" in session.leave(b"\x04")
@@ -119,3 +160,7 @@ keys_wait_for_a_running_command(b"\x04", exposures=100)
 keys_wait_for_a_running_command(b"delete 1\r\x04", exposures=99)
 keys_wait_for_a_running_command(b"delete 1\x03quit\r", exposures=100)
 tab_and_leaving_with_200_000_targets()
+for kind in PROMPT, DUMB, TEE:
+    a_signal_prints_both_lists(kind, signal.SIGTERM)
+    a_signal_prints_both_lists(kind, signal.SIGHUP)
+    control_backslash_keeps_both_lists(kind)
