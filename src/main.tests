@@ -1,5 +1,6 @@
 // These tests run the real main on a simulated machine.
 import time
+import unix
 import extra/tui
 import server/scenarios { CommandResult, HostProcess, becomes_true, run_command, start_command }
 import ./fixtures { catalog_csv, catalog_of, series, siding_spring_json, site_json }
@@ -472,6 +473,92 @@ test "leaving any terminal prints the sequence as export would" with scenarios {
     (exit_code, printed) = leave_by(editor, keys, term)
     expect printed == ["# {heading.trim_end()}", "add NGC 7331 V 3 600 under 2.000"]
     expect exit_code == 0
+  })
+}
+
+type Setup = prompt | dumb | piped_output
+type Ending = quit | end_of_input | term | hup
+
+// What's typed last, which the editor may be in the middle of when it's told to stop.
+table LastKeys | text: Str {
+  nothing      | ""
+  half_a_line  | "add M3"
+  list         | "add M3\t"
+  many_lines   | "add M33 V 1 60\radd M45 V 1 60\radd M81 V 1 60\r"
+}
+
+fn start_at(setup: Setup) -> HostProcess {
+  term = if setup is :dumb { "dumb" } else { "xterm" }
+  start_command(
+    "TERM={term} {january}",
+    has_piped_output: setup is :piped_output,
+    has_terminal: true,
+  )
+}
+
+// The replies, as they're left on the screen or in the pipe.
+fn replies(editor: HostProcess, setup: Setup) -> List<Text> {
+  var pane = tui.Pane.new(80, 100, 0)
+  _ = pane.push(editor.terminal_output().bytes)
+  shown = if setup is :piped_output { editor.stdout() } else { pane.frame(0).text() }
+  shown.trim_end().lines().map(row => Text(row.trim_end()))
+}
+
+test "however a session at a terminal ends, it prints all that was accepted" with scenarios {
+  at_kitt_peak(() => {
+    (setup, ending) = (each(Setup.all), each(Ending.all))
+    editor = start_at(setup)
+    editor.type_text("add M31 V 1 60\rwant M51 V 6 600\r")
+    expect becomes_true(1s, () => editor.stdout().contains("Waiting:"))
+
+    // These are what Ctrl-C and Ctrl-\ send, and neither ends it.
+    editor.signal(:int)
+    editor.signal(:quit)
+    expect editor.wait_for_exit(1m) is none
+
+    if ending is :term | :hup { editor.type_text(each(LastKeys.all).text) }
+    if each(false, true) { expect editor.wait_for_exit(1s) is none }
+    match ending {
+      :quit => editor.type_text("quit\r")
+      :end_of_input => editor.close_input()
+      :term => editor.signal(:term)
+      :hup => editor.signal(:hup)
+    }
+
+    expect editor.wait_for_exit(1s) == match ending {
+      :quit | :end_of_input => 0
+      :term => 143
+      :hup => 129
+    }
+
+    // Each accepted `add` was answered with a table.
+    rows = replies(editor, setup)
+    added = ["M31", "M33", "M45", "M81"][..rows.count(row => row.ends_with("before twilight."))]
+    exported = ["# {heading.trim_end()}"]
+      + added.map(name => "add {name} V 1 60 under 2.000")
+      + ["want M51 V 6 600 under 2.000"]
+    expect rows.last_items(exported.size) == exported
+  })
+}
+
+test "a signal prints no export if both lists are empty" with scenarios {
+  at_kitt_peak(() => {
+    editor = start_at(each(Setup.all))
+    expect becomes_true(1s, () => editor.stdout().contains("Type help"))
+    editor.signal(:term)
+    expect editor.wait_for_exit(1s) == 143 and not editor.stdout().contains("# Kitt Peak")
+  })
+}
+
+test "a signal stops piped commands with no export" with scenarios {
+  at_kitt_peak(() => {
+    editor = start_command(january)
+    editor.type_text("add M31 V 1 60\n")
+    expect becomes_true(1s, () => editor.stdout().contains("before twilight."))
+    signal: unix.SignalKind = each(:term, :hup, :quit)
+    editor.signal(signal)
+    expect editor.wait_for_exit(1s) == 128 + signal.number
+    expect editor.stdout().ends_with("before twilight.\n")
   })
 }
 
