@@ -53,6 +53,13 @@ To keep a log, put `| tee -i log` after the command. Whenever the output isn't a
 reads plain lines, so there's no `>` prompt, Tab or history. Without `-i`, Ctrl-C ends tee and so the
 log. The editor then says so, and goes on with its replies on the screen alone.
 
+At a terminal, neither Ctrl-C nor `Ctrl-\` ends the editor. SIGTERM and SIGHUP do, with a status that
+isn't 0. It first finishes the command that's running, and prints what `quit` would.
+
+**A dropped connection can take the screen with it, and tee too,** so that there's nowhere to print
+the lists. To guard against that, run the editor inside `tmux` or `screen` on the far machine, and
+attach again afterward. Failing that, `export` now and then, and copy what it prints.
+
 ## Having the order worked out
 
 Enter your exposures with `want`, the most important first, and then type `plan`.
@@ -183,7 +190,7 @@ accepted, and shows only as a dusk at the wrong time.
 **Only tested,** besides what's named above:
 - The astronomy, which is compared with textbook examples and with a separate calculation at six sites.
 - Which night is tonight, and which noon a date's night follows.
-- Reading the files and commands, ranking and completing names, the prompt and the exit codes.
+- Reading the files and commands, ranking and completing names, the prompt, signals and the exit codes.
 - All that's printed, including that `help` and "Can start" use the gap that's in force.
 - That what's exported, or printed when you leave, makes both lists again with the same gap.
 - How long `plan` takes.

@@ -5,6 +5,7 @@ import printf
 import screen_io
 import sockets
 import system
+import tasks
 import terminal
 import extra/prompt
 import ./catalog
@@ -19,6 +20,9 @@ import ./site
 // So it's only used when the replies go straight to the terminal.
 claim before prompt.Input.read(_, _, _, _) { Terminal.is_terminal(:output) returned true }
 claim before terminal.prompt(_) { Terminal.is_terminal(:output) returned true }
+
+// How long the editor has after SIGTERM or SIGHUP, which is enough to finish a `plan`.
+const grace = 10s
 
 // Edits one night's sequence of exposures. Type help in the editor for its commands.
 data Options {
@@ -76,10 +80,10 @@ fn run_line<E>(edit editor: Editor, line: Str, print: fn(Str) fails E) -> Outcom
 }
 
 // Exits with 1 if any line was refused, so that a script can tell.
-fn run_plain_lines<E>(edit editor: Editor, print: fn(Str) fails E) -> u8 {
+fn run_piped(edit editor: Editor) -> u8 {
   var input = io.stdin(), exit_code: u8 = 0
   while input.read_line() is some(line) {
-    match run_line(edit editor, line.utf8_lossy(), print) {
+    match run_line(edit editor, line.utf8_lossy(), reply => Console.print(reply)) {
       :done => {}
       :refused => exit_code = 1
       :quit => break
@@ -103,11 +107,13 @@ fn run_prompt(edit editor: Editor) {
     typed = input.read(complete: before => {
       Keys.note_tab()
       completion.complete(editor.catalog, editor.site.filters, before)
-    })
+    }) catch screen_io.Interrupted(_) {
+      return
+    }
 
     match typed {
       :text(text) => for line in text.lines() {
-        if run_line(edit editor, line, print_raw) is :quit { return }
+        if not tasks.yield_now() or run_line(edit editor, line, print_raw) is :quit { return }
       }
       :interrupted => {}
       :eof => return
@@ -118,7 +124,7 @@ fn run_prompt(edit editor: Editor) {
 // Without the prompt, Ctrl-C also ends a program that's reading the replies, such as tee. They then
 // go to the terminal, so that the sequence isn't lost with the log.
 fn print_or_show(edit has_warned: Bool, reply: Str) {
-  io.write_stdout("{reply}\n") catch lost {
+  as_cleanup(() => io.write_stdout("{reply}\n")) catch lost {
     terminal.take_over_output(() => {
       if not has_warned {
         Console.print("The output has stopped, so replies are only shown here.")
@@ -132,21 +138,45 @@ fn print_or_show(edit has_warned: Bool, reply: Str) {
   }
 }
 
-// Reads what's typed at a terminal that can't have the prompt, where Ctrl-C is always a signal.
-fn run_without_prompt(edit editor: Editor) {
-  var has_warned = false
-  sockets.ignore_signals([:int], () => {
-    _ = run_plain_lines(edit editor, reply => print_or_show(edit has_warned, reply))
-    leave(edit editor, reply => print_or_show(edit has_warned, reply))
+// Runs `f`, which no key's signal can end. SIGTERM and SIGHUP cancel it, and end the editor once it
+// has returned. They go no further, since `terminal.prompt` would allow less time.
+fn until_stopped<E>(f: fn() fails E) {
+  sockets.ignore_signals([:int, :quit, :term, :hup], () => {
+    (_, received) = sockets.until_signal([:term, :hup], grace, f)
+    if received is some(signal) { Signals.exit_with_signal(signal) }
   })
 }
 
-// Ctrl-C is a key while the terminal is held. At other times it's a signal, which would end the
-// editor and lose the sequence.
+// The terminal may be showing half a line that the observer has typed.
+fn start_new_row() {
+  terminal.take_over_output(() => Console.print("")) catch _ {}
+}
+
+fn run_typed_lines(edit editor: Editor, edit has_warned: Bool) {
+  var input = io.stdin()
+  while tasks.yield_now() and input.read_line() is some(line) {
+    outcome =
+      run_line(edit editor, line.utf8_lossy(), reply => print_or_show(edit has_warned, reply))
+    if outcome is :quit { return }
+  }
+}
+
+// Reads what's typed at a terminal that can't have the prompt.
+fn run_without_prompt(edit editor: Editor) {
+  until_stopped(() => {
+    // Even if the terminal has hung up, the export may reach a log.
+    var has_warned = false, failure: io.Error? = none
+    run_typed_lines(edit editor, edit has_warned) catch e { failure = e }
+    if tasks.is_canceled() { start_new_row() }
+    leave(edit editor, reply => print_or_show(edit has_warned, reply))
+    if failure is some(e) and not tasks.is_canceled() { fail e }
+  })
+}
+
 fn run_at_terminal(edit editor: Editor) {
   terminal.prompt(screen => with screen_io.ScreenIo = screen {
-    // This has to be the inner one, or `terminal.prompt` would get the signal first.
-    sockets.ignore_signals([:int], () => {
+    // This has to be the inner one, or `terminal.prompt` would get the signals first.
+    until_stopped(() => {
       screen_io.ScreenIo.hold()
       with Keys = prompt_keys.Unread.new() {
         with screen_io.ScreenIo = prompt_keys.Screen {} { run_prompt(edit editor) }
@@ -162,9 +192,7 @@ fn run_at_terminal(edit editor: Editor) {
 
 fn run_session(edit editor: Editor) -> u8 {
   Console.print(editor.overview())
-  if not Terminal.is_terminal(:input) {
-    return run_plain_lines(edit editor, reply => Console.print(reply))
-  }
+  if not Terminal.is_terminal(:input) { return run_piped(edit editor) }
 
   if Terminal.is_terminal(:output) {
     Console.print("Type help for the commands. Tab completes a target's name.")

@@ -129,6 +129,36 @@ def a_signal_prints_both_lists(kind, number):
     assert kind != TEE or read_lines("log")[-3:] == BOTH_LISTS
 
 
+def a_signal_stops_a_paste_between_lines(kind):
+    session = Session(*kind)
+    paste = b"add Polaris V 1 1\r" * 200
+    if kind == PROMPT:
+        session.wait_for_prompt()
+        paste = b"\x1b[200~" + paste + b"\x1b[201~\r"
+
+    # The replies are far more than a terminal buffers, so the paste can't end until they're read.
+    session.press(paste, b"left before twilight.")
+    session.signal(signal.SIGTERM)
+    rows = last_rows(session.leave(b"", exit_code=143))
+    if kind == TEE:
+        rows = read_lines("log")
+    answered = sum(b"left before twilight." in row for row in rows)
+    assert answered < 200
+    assert rows[-answered - 1:] == [HEADING] + [b"add Polaris V 1 1 under 2.000"] * answered, rows[-9:]
+
+
+def a_log_that_outlives_the_terminal_gets_both_lists():
+    session = Session("| (trap '' HUP; tee log; : > ended)")
+    session.press(b"add M31 V 4 600\rwant M51 V 6 600\r", b"04:59:29")
+    os.close(session.terminal)
+    os.waitpid(session.pid, 0)
+    deadline = time.monotonic() + 30
+    while not os.path.exists("ended"):
+        assert time.monotonic() < deadline
+        time.sleep(0.05)
+    assert read_lines("log")[-3:] == BOTH_LISTS, read_lines("log")
+
+
 def control_backslash_keeps_both_lists(kind):
     session = Session(*kind)
     session.press(b"add M31 V 4 600\r", b"left before twilight.")
@@ -163,4 +193,6 @@ tab_and_leaving_with_200_000_targets()
 for kind in PROMPT, DUMB, TEE:
     a_signal_prints_both_lists(kind, signal.SIGTERM)
     a_signal_prints_both_lists(kind, signal.SIGHUP)
+    a_signal_stops_a_paste_between_lines(kind)
     control_backslash_keeps_both_lists(kind)
+a_log_that_outlives_the_terminal_gets_both_lists()
