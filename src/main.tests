@@ -181,6 +181,39 @@ test "the editor doesn't start without a site, a catalog and a night" with scena
   })
 }
 
+test "the editor doesn't start with a position that's marked for another equinox" with scenarios {
+  at_kitt_peak(() => {
+    scenarios.write_file(
+      "catalog.csv",
+      """
+        name,ra,dec,{each("equinox", "Equinox")}
+        M31,00:42:44,+41:16:09,J2000
+        M42,05:32:49,-05:25:16,{each("B1950", "1950", "J2027.0")}
+        """,
+    )
+    result = run_command(january)
+    expect result.exit_code == 2 and result.stdout == ""
+    expect result.stderr.contains("line 3: positions must be for J2000")
+  })
+}
+
+test "positions that are marked J2000, or not at all, are used" with scenarios {
+  at_kitt_peak(() => {
+    scenarios.write_file(
+      "catalog.csv",
+      """
+        name,ra,dec,equinox,epoch
+        M31,00:42:44,+41:16:09,j2000,2016.0
+        M33,01:33:51,+30:39:37,,1950
+        M42,05:35:17,-05:23:28, 2000.0 ,
+        """,
+    )
+    printed = run_command(january, input: "add M31 V 1 1740\nadd M42 V 1 60\n").stdout
+    expect printed.contains("1  19:04:32  19:33:32  M31")
+    expect printed.contains("Refused: M42, as number 2, would be at airmass 2.020 at 19:33:52.")
+  })
+}
+
 fn screen(editor: HostProcess) -> Text {
   var pane = tui.Pane.new(80, 24, 0)
   _ = pane.push(editor.terminal_output().bytes)
