@@ -124,3 +124,51 @@ test "a search takes its words in any order, but prefers the one that was typed"
 test "a file with no targets isn't taken for a catalog" {
   expect parse(each("M31,00:42:44,+41:16:09\n", "", "name,ra,dec\n")) fails NoTargets {}
 }
+
+table Column | heading: Str     | is_equinox: Bool {
+  plain      | "equinox"        | true
+  capitals   | "EQUINOX"        | true
+  spaced     | " Equinox\u{a0}" | true
+  quoted     | "\"equinox \""   | true
+  epoch      | "epoch"          | false
+  longer     | "equinox note"   | false
+}
+
+table Mark  | cell: Str        | is_allowed: Bool {
+  blank     | ""               | true
+  spaces    | " \t"            | true
+  julian    | "J2000"          | true
+  lower     | "\u{a0}j2000.0 " | true
+  year      | "2000"           | true
+  decimal   | " 2000.0"        | true
+  besselian | "B2000"          | false
+  earlier   | "1950"           | false
+  later     | "J2000.5"        | false
+  longer    | "2000.00"        | false
+  split     | "J 2000"         | false
+  doubled   | "JJ2000"         | false
+  letter    | "J"              | false
+  frame     | "ICRS"           | false
+}
+
+// Two more columns stand on either side of the usual three, and one of three rows has marks.
+test "a catalog is read just when every equinox in it is J2000 or blank" {
+  (first, last, line) = (each(Column.all), each(Column.all), each(2..=4))
+  if first == last { return }
+
+  for left in Mark.all {
+    for right in Mark.all {
+      var text = "{first.heading},name,ra,dec,{last.heading}\n"
+      for at in 2..=4 {
+        (before, after) = if at == line { (left.cell, right.cell) } else { ("", "") }
+        text.add("{before},M{at},01:00,+02:00,{after}\n")
+      }
+
+      if (first.is_equinox and not left.is_allowed) or (last.is_equinox and not right.is_allowed) {
+        expect parse(text) fails BadRow { line: blamed, .. } and blamed == line
+      } else {
+        expect parse(text).names == ["M2", "M3", "M4"]
+      }
+    }
+  }
+}
