@@ -23,6 +23,7 @@
     those that I'd already sequenced keep their order.
 12. Once `readout` is accepted, every time and airmass that I'm shown is worked out with the new gap.
 13. `readout` never adds, drops, reorders or alters an exposure in either list.
+14. A position that's marked with another equinox is never used as J2000.
 
 ## Other rules
 - There's a readout between the frames of one exposure, so 3 frames of 60 s with a gap of 10 s take
@@ -49,7 +50,7 @@
   suggestions, so that M3 is never taken for M31.
 - A filter has to be one of the site's, in the same case, since r and R are different filters.
 - A catalog with no targets, a repeated name or heading, or a bad row is refused whole. A plain number
-  isn't a position, since it could be in hours or degrees. Other columns are ignored.
+  isn't a position, since it could be in hours or degrees.
 - `find` gives the 20 best matches. A whole name's own target comes first, as it does for Tab.
 - Tab completes a single match in full. Of several, it fills in only a beginning that they all share,
   however many they are. Otherwise the line stays, and it lists at most 20, with the best first.

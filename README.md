@@ -121,6 +121,9 @@ Copy the two files in example/.
   `time_zone`, `filters`, `readout_seconds` and usual `airmass_limit`. It may also have
   `twilight_degrees`, which is how far down the Sun has to be, from 0 to the usual 18.
 - **catalog.csv** has the columns `name`, `ra` (`hh:mm:ss`) and `dec` (`±dd:mm:ss`), for J2000.
+  Nothing is converted, and **an unmarked position is taken as J2000.** If a column is headed `equinox`,
+  each of its cells must be blank, `J2000`, `J2000.0`, `2000` or `2000.0`, or the editor doesn't start.
+  Case and surrounding spaces don't count there. Other columns, `epoch` among them, are ignored.
 
 The first time you run it, check the dusk in the first line. A longitude with the wrong sign is
 accepted, and shows only as a dusk at the wrong time.
@@ -190,7 +193,8 @@ accepted, and shows only as a dusk at the wrong time.
 **Only tested,** besides what's named above:
 - The astronomy, which is compared with textbook examples and with a separate calculation at six sites.
 - Which night is tonight, and which noon a date's night follows.
-- Reading the files and commands, ranking and completing names, the prompt, signals and the exit codes.
+- Reading the files and commands, including the check of a catalog's equinox.
+- Ranking and completing names, the prompt, signals and the exit codes.
 - All that's printed, including that `help` and "Can start" use the gap that's in force.
 - That what's exported, or printed when you leave, makes both lists again with the same gap.
 - How long `plan` takes.

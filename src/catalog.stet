@@ -24,6 +24,7 @@ pub table Problem | message: LogLine {
   repeated_name   | "an earlier line has the same name"
   bad_ra          | "ra must be hours, minutes and seconds, such as 05:35:17.3"
   bad_dec         | "dec must be degrees, minutes and seconds, such as -05:23:28"
+  bad_equinox     | "positions must be for J2000, so equinox must be J2000 or blank"
 }
 
 pub data BadRow { line: Int, problem: Problem }
@@ -89,13 +90,28 @@ fn Row.target(self, line: Int) -> Target {
   Target { name, j2000 }
 }
 
-// Reads the columns name, ra and dec, and ignores any others.
+fn folded(cell: Str) -> Text { unicode.trim(cell).lower_ascii() }
+
+fn is_j2000(equinox: Str) -> Bool {
+  folded(equinox) is "" | "j2000" | "j2000.0" | "2000" | "2000.0"
+}
+
+// Reads the columns name, ra and dec, checks any that's headed equinox, and ignores the others.
 pub fn parse(text: Str) -> Catalog {
   var targets = List<Target>(), seen = Set<Text>()
   var reader = csv.named_reader(text, ',')
+  var equinox_columns = List<Size>()
+  for column, heading in reader.names {
+    if folded(heading) == "equinox" { equinox_columns.push(column) }
+  }
+
   while reader.next() {
     invariant has_distinct_names(targets)
     invariant every listed in targets { seen.has(listed.name) }
+
+    if not equinox_columns.all(column => is_j2000(reader.row[column])) {
+      fail BadRow { line: reader.line, problem: :bad_equinox }
+    }
 
     target = reader.decode<Row>().target(reader.line)
     if not seen.add(target.name) { fail BadRow { line: reader.line, problem: :repeated_name } }
