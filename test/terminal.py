@@ -45,6 +45,12 @@ class Session:
             assert select.select([self.terminal], [], [], 30)[0], self.screen
             self.screen += os.read(self.terminal, 65536)
 
+    def read_for(self, seconds):
+        deadline = time.monotonic() + seconds
+        while (left := deadline - time.monotonic()) > 0:
+            if select.select([self.terminal], [], [], left)[0]:
+                self.screen += os.read(self.terminal, 65536)
+
     def wait_for_prompt(self):
         if b">" not in self.screen:
             self.press(b"", b">")
@@ -60,6 +66,12 @@ class Session:
         os.close(self.terminal)
         assert read_lines("after") == read_lines("before"), "the terminal's settings have changed"
         return self.screen.split(b"\r\n")
+
+    def leave_with_export(self, keys):
+        """Returns the lines after the export's heading, which has to be at the left edge."""
+        rows = last_rows(self.leave(keys))
+        assert HEADING in rows, rows[-9:]
+        return rows[rows.index(HEADING) + 1:]
 
 
 def read_lines(name):
@@ -170,6 +182,19 @@ def control_backslash_keeps_both_lists(kind):
     assert b".stet:" not in session.screen, screen
 
 
+def control_c_keeps_the_rest_of_a_paste(kind, delay):
+    session = Session(*kind)
+    paste = b"add Polaris V 1 60\r" * 100
+    paste += b"".join(b"want Polaris R %d 60\r" % count for count in range(1, 17))
+    session.press(paste + b"plan\radd M81 B 1 60\radd M82 B 1 60\r", b"")
+    session.read_for(delay)
+    session.press(b"\x03", b"")
+    session.read_for(1.5)
+    exported = session.leave_with_export(b"\x04")
+    assert len(exported) == 118, exported[-3:]
+    assert exported[-2:] == [b"add M81 B 1 60 under 2.000", b"add M82 B 1 60 under 2.000"]
+
+
 def tab_and_leaving_with_200_000_targets():
     with open("large.csv", "w") as catalog:
         catalog.write("name,ra,dec\n")
@@ -196,3 +221,6 @@ for kind in PROMPT, DUMB, TEE:
     a_signal_stops_a_paste_between_lines(kind)
     control_backslash_keeps_both_lists(kind)
 a_log_that_outlives_the_terminal_gets_both_lists()
+for kind in DUMB, TEE:
+    control_c_keeps_the_rest_of_a_paste(kind, delay=0.05)
+    control_c_keeps_the_rest_of_a_paste(kind, delay=0.3)
