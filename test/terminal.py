@@ -195,6 +195,21 @@ def control_c_keeps_the_rest_of_a_paste(kind, delay):
     assert exported[-2:] == [b"add M81 B 1 60 under 2.000", b"add M82 B 1 60 under 2.000"]
 
 
+def no_key_drops_an_entered_line(kind, key):
+    """Presses the key between lines and within them, while earlier lines are waiting to run."""
+    session = Session(*kind)
+    lines = [b"add Polaris V 1 %d" % length for length in range(1, 101)]
+
+    # The replies are far more than a terminal buffers, so the lines can't all run until they're read.
+    session.press(b"\r".join(lines[:-2]) + b"\r", b"left before twilight.")
+
+    # Whatever the key types is in a comment. Ctrl-Q undoes Ctrl-S, and Ctrl-V takes the first Enter.
+    for line in lines[-2:]:
+        session.press(b"#" + key + b"\x11\r\r" + line + b"\r", b"")
+    exported = session.leave_with_export(b"\x04")
+    assert exported == [line + b" under 2.000" for line in lines], (kind, key, exported[-3:])
+
+
 def tab_and_leaving_with_200_000_targets():
     with open("large.csv", "w") as catalog:
         catalog.write("name,ra,dec\n")
@@ -224,3 +239,7 @@ a_log_that_outlives_the_terminal_gets_both_lists()
 for kind in DUMB, TEE:
     control_c_keeps_the_rest_of_a_paste(kind, delay=0.05)
     control_c_keeps_the_rest_of_a_paste(kind, delay=0.3)
+    for key in [*range(32), 127]:
+        no_key_drops_an_entered_line(kind, bytes([key]))
+for key in b"\x03", b"\x1a", b"\x1c":
+    no_key_drops_an_entered_line(PROMPT, key)
