@@ -24,6 +24,8 @@
 12. Once `readout` is accepted, every time and airmass that I'm shown is worked out with the new gap.
 13. `readout` never adds, drops, reorders or alters an exposure in either list.
 14. A position that's marked with another equinox is never used as J2000.
+15. At a terminal, no key ends the editor without printing what I had, or silently drops a line that
+    I'd already entered.
 
 ## Other rules
 - There's a readout between the frames of one exposure, so 3 frames of 60 s with a gap of 10 s take
@@ -65,9 +67,10 @@
   anything is waiting. `add`, `insert`, `move` and `delete` neither change nor print it.
 - Blank lines and lines that begin with # are skipped. Each line of a paste is a command of its own.
 - Refusals go to standard output with the other replies, and later lines still run.
-- At a terminal, Ctrl-C drops the line that's being typed. It never ends the editor, or stops a
-  command or a paste that's already running. History lasts for one session.
-- At the prompt, keys that are typed while a command or a paste is running, Ctrl-D and Ctrl-Z among
+- At a terminal, Ctrl-C drops the line that's being typed, and never stops a command or a paste that's
+  already running. Without the prompt, `Ctrl-\` and Ctrl-Z drop that line too. History lasts for one
+  session.
+- At any terminal, keys that are typed while a command or a paste is running, Ctrl-D and Ctrl-Z among
   them, take effect when it's done.
 - At any terminal, `quit` and Ctrl-D ask nothing. Unless both lists are empty, they first print what
   `export` would, even straight after an export. With piped commands they print nothing.

@@ -50,11 +50,12 @@ it in. At a terminal, `quit` and Ctrl-D print that too, unless both are empty, a
 piped commands, the exit code is 1 if any was refused. It's 2 if the editor can't start.
 
 To keep a log, put `| tee -i log` after the command. Whenever the output isn't a terminal, the editor
-reads plain lines, so there's no `>` prompt, Tab or history. Without `-i`, Ctrl-C ends tee and so the
-log. The editor then says so, and goes on with its replies on the screen alone.
+reads plain lines, so there's no `>` prompt, Tab or history. If tee ends, the editor says so, and goes
+on with its replies on the screen alone.
 
-At a terminal, neither Ctrl-C nor `Ctrl-\` ends the editor. SIGTERM and SIGHUP do, with a status that
-isn't 0. It first finishes the command that's running, and prints what `quit` would.
+At a terminal, neither Ctrl-C nor `Ctrl-\` ends the editor or tee, or drops a line that you've entered.
+SIGTERM and SIGHUP do end it, with a status that isn't 0. It first finishes the command that's running,
+and prints what `quit` would.
 
 **A dropped connection can take the screen with it, and tee too,** so that there's nowhere to print
 the lists. To guard against that, run the editor inside `tmux` or `screen` on the far machine, and
@@ -186,9 +187,9 @@ accepted, and shows only as a dusk at the wrong time.
 - They start from a command and files that have already been read, and end before the printing.
 - They trust the code for which spellings are the same name. That it ignores case and spaces and
   nothing else, so that `ngc891` is NGC 891, is only tested.
-- They don't rule out a crash, which would lose both lists. The editor checks each altitude, and the
-  site's longitude, as it uses them, and crashes if one isn't a number. That no catalog or site causes
-  this is only tested.
+- They don't rule out a crash, which would lose both lists. Without the prompt, it would also leave
+  Ctrl-C off until you run `stty sane`. The editor checks each altitude, and the site's longitude, as it
+  uses them, and crashes if one isn't a number. That no catalog or site causes this is only tested.
 
 **Only tested,** besides what's named above:
 - The astronomy, which is compared with textbook examples and with a separate calculation at six sites.

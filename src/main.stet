@@ -11,6 +11,7 @@ import extra/prompt
 import ./catalog
 import ./completion
 import ./editor { Editor }
+import ./line_keys { Keyboard }
 import ./night
 import ./prompt_keys { Keys }
 import ./sequence { Sequence }
@@ -81,6 +82,7 @@ fn run_line<E>(edit editor: Editor, line: Str, print: fn(Str) fails E) -> Outcom
 
 // Exits with 1 if any line was refused, so that a script can tell.
 fn run_piped(edit editor: Editor) -> u8 {
+  Console.print(editor.overview())
   var input = io.stdin(), exit_code: u8 = 0
   while input.read_line() is some(line) {
     match run_line(edit editor, line.utf8_lossy(), reply => Console.print(reply)) {
@@ -91,6 +93,11 @@ fn run_piped(edit editor: Editor) -> u8 {
   }
 
   exit_code
+}
+
+fn greet(editor: Editor) {
+  hint = if Terminal.is_terminal(:output) { " Tab completes a target's name." } else { "" }
+  Console.print("{editor.overview()}\nType help for the commands.{hint}")
 }
 
 // What was typed is kept nowhere else, so it's printed for the observer to copy.
@@ -121,8 +128,8 @@ fn run_prompt(edit editor: Editor) {
   }
 }
 
-// Without the prompt, Ctrl-C also ends a program that's reading the replies, such as tee. They then
-// go to the terminal, so that the sequence isn't lost with the log.
+// If a program that's reading the replies ends, such as tee, they go to the terminal, so that the
+// sequence isn't lost with the log.
 fn print_or_show(edit has_warned: Bool, reply: Str) {
   as_cleanup(() => io.write_stdout("{reply}\n")) catch lost {
     terminal.take_over_output(() => {
@@ -147,28 +154,26 @@ fn until_stopped<E>(f: fn() fails E) {
   })
 }
 
-// The terminal may be showing half a line that the observer has typed.
-fn start_new_row() {
-  terminal.take_over_output(() => Console.print("")) catch _ {}
-}
-
-fn run_typed_lines(edit editor: Editor, edit has_warned: Bool) {
-  var input = io.stdin()
-  while tasks.yield_now() and input.read_line() is some(line) {
-    outcome =
-      run_line(edit editor, line.utf8_lossy(), reply => print_or_show(edit has_warned, reply))
-    if outcome is :quit { return }
+fn run_typed_lines(edit editor: Editor, edit keyboard: Keyboard, edit has_warned: Bool) {
+  while tasks.yield_now() and keyboard.read_line() is some(line) {
+    if run_line(edit editor, line, reply => print_or_show(edit has_warned, reply)) is :quit {
+      return
+    }
   }
 }
 
 // Reads what's typed at a terminal that can't have the prompt.
 fn run_without_prompt(edit editor: Editor) {
+  var keyboard = Keyboard()
   until_stopped(() => {
+    greet(editor)
+
     // Even if the terminal has hung up, the export may reach a log.
     var has_warned = false, failure: io.Error? = none
-    run_typed_lines(edit editor, edit has_warned) catch e { failure = e }
-    if tasks.is_canceled() { start_new_row() }
-    leave(edit editor, reply => print_or_show(edit has_warned, reply))
+    run_typed_lines(edit editor, edit keyboard, edit has_warned) catch e { failure = e }
+    if tasks.is_canceled() { line_keys.start_new_row() }
+    leave(edit editor, reply => print_or_show(edit has_warned, reply)) catch e { failure = e }
+    keyboard.release()
     if failure is some(e) and not tasks.is_canceled() { fail e }
   })
 }
@@ -177,6 +182,7 @@ fn run_at_terminal(edit editor: Editor) {
   terminal.prompt(screen => with screen_io.ScreenIo = screen {
     // This has to be the inner one, or `terminal.prompt` would get the signals first.
     until_stopped(() => {
+      greet(editor)
       screen_io.ScreenIo.hold()
       with Keys = prompt_keys.Unread.new() {
         with screen_io.ScreenIo = prompt_keys.Screen {} { run_prompt(edit editor) }
@@ -191,14 +197,10 @@ fn run_at_terminal(edit editor: Editor) {
 }
 
 fn run_session(edit editor: Editor) -> u8 {
-  Console.print(editor.overview())
   if not Terminal.is_terminal(:input) { return run_piped(edit editor) }
-
   if Terminal.is_terminal(:output) {
-    Console.print("Type help for the commands. Tab completes a target's name.")
     run_at_terminal(edit editor)
   } else {
-    Console.print("Type help for the commands.")
     run_without_prompt(edit editor)
   }
 

@@ -7,7 +7,9 @@ import os
 import pty
 import re
 import select
+import shlex
 import signal
+import termios
 import time
 
 EXAMPLE = os.path.join(os.path.dirname(os.path.abspath(__file__)), "..", "example")
@@ -21,7 +23,7 @@ PROMPT, DUMB, TEE = ("", "xterm"), ("", "dumb"), ("| tee -i log", "xterm")
 
 
 class Session:
-    def __init__(self, pipeline, term="xterm", catalog=os.path.join(EXAMPLE, "catalog.csv")):
+    def __init__(self, pipeline, term="xterm", catalog=os.path.join(EXAMPLE, "catalog.csv"), command=EDITOR):
         self.screen = b""
         self.pid, self.terminal = pty.fork()
         if self.pid == 0:
@@ -31,7 +33,7 @@ class Session:
             # of a signal is left off the screen.
             script = (
                 f"trap : INT QUIT; ulimit -c 0; stty -g > before; exec 3>&2 2> /dev/null; "
-                f'{EDITOR} 2>&3 {pipeline}; code=${{PIPESTATUS[0]}}; stty -g > after; echo "exit $code."'
+                f'{command} 2>&3 {pipeline}; code=${{PIPESTATUS[0]}}; stty -g > after; echo "exit $code."'
             )
             os.environ.update(TERM=term, EXAMPLE=EXAMPLE, CATALOG=catalog)
             os.execvp("bash", ["bash", "-c", script])
@@ -102,12 +104,14 @@ def tables_start_at_the_left_edge(keys):
     assert log[-10:] == [ADD_M31] * 10, log
 
 
-def control_c_keeps_the_sequence(pipeline, is_logged):
+def control_c_keeps_the_sequence(pipeline, is_logged, sends_signal=False):
     session = Session(pipeline)
     session.press(b"add M31 V 1 60\r", b"left before twilight.")
     session.press(b"delete 1", b"delete 1")
     session.press(b"\x03", b"^C")
-    time.sleep(1)  # A reply that tee took just before it ended would be lost with it.
+    if sends_signal:
+        os.killpg(session.pid, signal.SIGINT)
+        time.sleep(1)  # A reply that tee took just before it ended would be lost with it.
     session.press(b"add M33 V 1 60\r", b"2  19:05:52  19:06:52  M33")
     screen, log = session.leave(b"\x04"), read_lines("log")
 
@@ -147,6 +151,11 @@ def a_signal_stops_a_paste_between_lines(kind):
     if kind == PROMPT:
         session.wait_for_prompt()
         paste = b"\x1b[200~" + paste + b"\x1b[201~\r"
+    else:
+        # While the output is full, the terminal holds its echo back, even until after the export.
+        modes = termios.tcgetattr(session.terminal)
+        modes[3] &= ~termios.ECHO
+        termios.tcsetattr(session.terminal, termios.TCSANOW, modes)
 
     # The replies are far more than a terminal buffers, so the paste can't end until they're read.
     session.press(paste, b"left before twilight.")
@@ -210,6 +219,36 @@ def no_key_drops_an_entered_line(kind, key):
     assert exported == [line + b" under 2.000" for line in lines], (kind, key, exported[-3:])
 
 
+def a_key_drops_only_the_line_being_typed(kind, key):
+    session = Session(*kind)
+    session.press(b"add M31 V 1 60\r", b"left before twilight.")
+    session.press(b"delete 1" + key + b"\r" + b"delete 1" + key, b"")
+    assert session.leave_with_export(b"\x04") == [ADD_M31], session.screen
+
+
+def suspended(kind, then):
+    """Returns a session that Ctrl-Z has stopped, whose shell goes on with the commands in `then`."""
+    pipeline, term = kind
+    job = f"set -m; {EDITOR} {pipeline}; stty -g > stopped; echo suspended; {then}"
+    session = Session("", term, command=f"bash -c {shlex.quote(job)}")
+    session.press(b"add M31 V 1 60\r", b"left before twilight.")
+    session.press(b"\x1a", b"suspended")
+    assert read_lines("stopped") == read_lines("before")
+    return session
+
+
+def control_c_is_still_a_key_after_control_z(kind, then):
+    session = suspended(kind, then)
+    session.press(b"show\r", b"left before twilight.")
+    assert termios.tcgetattr(session.terminal)[3] & termios.ISIG == 0
+    assert session.leave_with_export(b"delete 1\x03\x04") == [ADD_M31], session.screen
+
+
+def a_suspended_editor_can_be_stopped(kind):
+    session = suspended(kind, "kill %1; while kill -0 $(cat pid) 2> /dev/null; do sleep 0.1; done")
+    assert ADD_M31 in last_rows(session.leave(b"")), session.screen
+
+
 def tab_and_leaving_with_200_000_targets():
     with open("large.csv", "w") as catalog:
         catalog.write("name,ra,dec\n")
@@ -224,8 +263,10 @@ def tab_and_leaving_with_200_000_targets():
 tables_start_at_the_left_edge(b"quit\r")
 tables_start_at_the_left_edge(b"\x04")
 control_c_keeps_the_sequence("| tee -i log", is_logged=True)
-control_c_keeps_the_sequence("| tee log", is_logged=False)
-control_c_keeps_the_sequence("2>&1 | tee log", is_logged=False)
+control_c_keeps_the_sequence("| tee log | cat", is_logged=True)
+control_c_keeps_the_sequence("| tee -i log", is_logged=True, sends_signal=True)
+control_c_keeps_the_sequence("| tee log", is_logged=False, sends_signal=True)
+control_c_keeps_the_sequence("2>&1 | tee log", is_logged=False, sends_signal=True)
 keys_wait_for_a_running_command(b"\x04", exposures=100)
 keys_wait_for_a_running_command(b"delete 1\r\x04", exposures=99)
 keys_wait_for_a_running_command(b"delete 1\x03quit\r", exposures=100)
@@ -239,7 +280,13 @@ a_log_that_outlives_the_terminal_gets_both_lists()
 for kind in DUMB, TEE:
     control_c_keeps_the_rest_of_a_paste(kind, delay=0.05)
     control_c_keeps_the_rest_of_a_paste(kind, delay=0.3)
+    for key in b"\x03", b"\x1a", b"\x1c":
+        a_key_drops_only_the_line_being_typed(kind, key)
+    control_c_is_still_a_key_after_control_z(kind, "fg")
+    control_c_is_still_a_key_after_control_z(kind, "bg; sleep 0.5; fg")
     for key in [*range(32), 127]:
         no_key_drops_an_entered_line(kind, bytes([key]))
 for key in b"\x03", b"\x1a", b"\x1c":
     no_key_drops_an_entered_line(PROMPT, key)
+a_suspended_editor_can_be_stopped(PROMPT)
+a_suspended_editor_can_be_stopped(DUMB)
