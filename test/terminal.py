@@ -13,6 +13,7 @@ import termios
 import time
 
 EXAMPLE = os.path.join(os.path.dirname(os.path.abspath(__file__)), "..", "example")
+CATALOG = os.path.join(EXAMPLE, "catalog.csv")
 EDITOR = '(echo $BASHPID > pid; exec "$PROGRAM" "$EXAMPLE/site.json" "$CATALOG" --date 2027-01-07)'
 ADD_M31 = b"add M31 V 1 60 under 2.000"
 HEADING = b"# Kitt Peak, night of 2027-01-07: dusk 19:04:32, morning twilight 06:01:10"
@@ -23,7 +24,7 @@ PROMPT, DUMB, TEE = ("", "xterm"), ("", "dumb"), ("| tee -i log", "xterm")
 
 
 class Session:
-    def __init__(self, pipeline, term="xterm", catalog=os.path.join(EXAMPLE, "catalog.csv"), command=EDITOR):
+    def __init__(self, pipeline, term="xterm", catalog=CATALOG, command=EDITOR, awaited=b"Type help"):
         self.screen = b""
         self.pid, self.terminal = pty.fork()
         if self.pid == 0:
@@ -37,7 +38,7 @@ class Session:
             )
             os.environ.update(TERM=term, EXAMPLE=EXAMPLE, CATALOG=catalog)
             os.execvp("bash", ["bash", "-c", script])
-        self.press(b"", b"Type help")
+        self.press(b"", awaited)
 
     def press(self, keys, expected):
         """Types the keys, and waits for new output that has the expected text."""
@@ -249,6 +250,22 @@ def a_suspended_editor_can_be_stopped(kind):
     assert ADD_M31 in last_rows(session.leave(b"")), session.screen
 
 
+def typed_before_the_start(kind, keys):
+    """Returns a session whose keys were all typed before the editor was run."""
+    wait = "echo ready; until [ -e typed ]; do sleep 0.01; done; rm typed"
+    session = Session(*kind, command=f"{wait}; {EDITOR}", awaited=b"ready")
+    session.press(keys, b"")
+    session.read_for(0.1)
+    open("typed", "w").close()
+    return session
+
+
+def control_d_can_be_typed_ahead():
+    session = typed_before_the_start(PROMPT, b"add M31 V 1 60\r\x04")
+    assert session.leave_with_export(b"") == [ADD_M31], session.screen
+    assert HEADING not in last_rows(typed_before_the_start(PROMPT, b"\x04").leave(b""))
+
+
 def tab_and_leaving_with_200_000_targets():
     with open("large.csv", "w") as catalog:
         catalog.write("name,ra,dec\n")
@@ -290,3 +307,4 @@ for key in b"\x03", b"\x1a", b"\x1c":
     no_key_drops_an_entered_line(PROMPT, key)
 a_suspended_editor_can_be_stopped(PROMPT)
 a_suspended_editor_can_be_stopped(DUMB)
+control_d_can_be_typed_ahead()
