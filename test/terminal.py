@@ -260,6 +260,39 @@ def typed_before_the_start(kind, keys):
     return session
 
 
+def typed_during_the_start(kind, keys):
+    """Returns a session whose keys were all typed while the editor was waiting for its catalog."""
+    os.mkfifo("slow.csv")
+    session = Session(*kind, catalog="slow.csv", awaited=b"")
+    with open("slow.csv", "wb") as slow, open(CATALOG, "rb") as catalog:
+        session.press(keys, b"")
+        session.read_for(0.1)
+        slow.write(catalog.read())
+    os.remove("slow.csv")
+    return session
+
+
+def typed_while_suspended(kind, keys):
+    session = suspended(kind, "until [ -e typed ]; do sleep 0.01; done; rm typed; fg")
+    session.press(b"delete 1\r" + keys, b"")
+    session.read_for(0.1)
+    open("typed", "w").close()
+    return session
+
+
+def typed_after_the_greeting(kind, keys):
+    session = Session(*kind)
+    session.press(keys, b"")
+    return session
+
+
+def keys_do_the_same_whenever_they_come(kind, keys, exposures, moments):
+    for typed in moments:
+        rows = last_rows(typed(kind, keys).leave(b""))
+        assert rows.count(ADD_M31) == exposures, (kind, keys, typed, rows)
+        assert not any(b"Refused" in row for row in rows), (kind, keys, typed, rows)
+
+
 def control_d_can_be_typed_ahead():
     session = typed_before_the_start(PROMPT, b"add M31 V 1 60\r\x04")
     assert session.leave_with_export(b"") == [ADD_M31], session.screen
@@ -308,3 +341,15 @@ for key in b"\x03", b"\x1a", b"\x1c":
 a_suspended_editor_can_be_stopped(PROMPT)
 a_suspended_editor_can_be_stopped(DUMB)
 control_d_can_be_typed_ahead()
+
+ADD = b"add M31 V 1 60\r"
+RUNNING = [typed_during_the_start, typed_after_the_greeting]
+ANY_TIME = RUNNING + [typed_before_the_start, typed_while_suspended]
+for kind in PROMPT, DUMB, TEE:
+    keys_do_the_same_whenever_they_come(kind, ADD + b"\x04" + ADD, 1, ANY_TIME)
+    keys_do_the_same_whenever_they_come(kind, b"add M31\x04 V 1 60\r" + ADD + b"\x04", 2, ANY_TIME)
+    keys_do_the_same_whenever_they_come(kind, ADD + b"delete 1\x03\x1c" + ADD + b"\x04", 2, RUNNING)
+
+# Ctrl-Space is a NUL, which is also what's left of a Ctrl-D when the terminal is made raw.
+keys_do_the_same_whenever_they_come(PROMPT, b"\0" + ADD + b"\x04", 1, RUNNING + [typed_before_the_start])
+keys_do_the_same_whenever_they_come(PROMPT, b"add m31\t\tV 1 60\r\x04", 1, ANY_TIME)
