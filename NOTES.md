@@ -72,6 +72,9 @@
   session.
 - At any terminal, keys that are typed while a command or a paste is running, Ctrl-D and Ctrl-Z among
   them, take effect when it's done.
+- Keys that are typed while the editor is starting take effect when it has started, so Ctrl-C doesn't
+  stop a slow start. At the prompt, a Ctrl-Space that can't be told from Ctrl-D is taken for one. That's
+  only if it's typed while the editor is suspended, or on an unfinished line before it's run.
 - At any terminal, `quit` and Ctrl-D ask nothing. Unless both lists are empty, they first print what
   `export` would, even straight after an export. With piped commands they print nothing.
 - At a terminal, SIGTERM and SIGHUP end the editor by that signal, and lines that haven't begun aren't

@@ -11,46 +11,47 @@ const control_c: u8 = 0x03
 const control_z: u8 = 0x1a
 const control_backslash: u8 = 0x1c
 
-// `job` is the editor's process group, and `found` has the settings to put back.
-pub unique type Keyboard {
-  input: io.Reader,
-  device: net.ConnId?,
-  job: Int? = none,
-  found: TerminalModes? = none,
-}
+// The settings that the terminal had, which are put back when this is dropped.
+unique type Held { device: Device, found: TerminalModes } cleanup device.set_modes(found)
 
-// Call `release` when you're done. In the background, this waits to be brought to the foreground.
+// `job` is the editor's process group.
+type Device { id: net.ConnId, job: Int? }
+
+pub unique type Keyboard { input: io.Reader, device: Device?, held: Held? = none }
+
+// In the background, this waits to be brought to the foreground.
 pub fn Keyboard.new() -> Keyboard {
-  :ok(device) = Exec.standard_stream(:input)
-    else return Keyboard { input: io.stdin(), device: none }
-
-  // A job in the background is stopped by this call, and would otherwise see the shell's settings.
-  _ = Exec.control_line(device, :finish_sending)
-  var keyboard = Keyboard { input: io.stdin(), device, job: foreground_job(device) }
+  var keyboard = Keyboard { input: io.stdin(), device: open_device() }
   keyboard.hold()
   keyboard
 }
 
-fn foreground_job(device: net.ConnId) -> Int? {
-  if Exec.foreground(device) is :ok(job) { job } else { none }
+fn open_device() -> Device? {
+  :ok(id) = Exec.standard_stream(:input) else return none
+
+  // This call stops a job that's in the background, which would otherwise see the shell's settings.
+  _ = Exec.control_line(id, :finish_sending)
+  Device { id, job: foreground_job(id) }
 }
 
-// The terminal's settings are only the editor's to change while it's in the foreground.
-fn Keyboard.own_device(self) -> net.ConnId? {
-  device = try @device
-  if foreground_job(device) == @job { device } else { none }
+fn foreground_job(id: net.ConnId) -> Int? {
+  if Exec.foreground(id) is :ok(job) { job } else { none }
 }
 
-fn Keyboard.modes(self) -> TerminalModes? {
-  if Exec.modes(try @own_device()) is :ok(modes) { modes } else { none }
+// The terminal's settings are only the editor's to use while it's in the foreground.
+fn Device.is_ours(self) -> Bool { foreground_job(@id) == @job }
+
+fn Device.modes(self) -> TerminalModes? {
+  if @is_ours() and Exec.modes(@id) is :ok(modes) { modes } else { none }
 }
 
-fn Keyboard.set_modes(self, modes: TerminalModes) {
-  if @own_device() is some(device) { _ = Exec.set_modes(device, modes) }
+fn Device.set_modes(self, modes: TerminalModes) {
+  if @is_ours() { _ = Exec.set_modes(@id, modes) }
 }
 
 fn Keyboard.hold(edit self) {
-  found = @modes() else return
+  device = @device else return
+  found = device.modes() else return
   if not found.has(:isig) { return }
 
   // A terminal has room for two more keys that end a line, and so are passed on at once.
@@ -58,16 +59,12 @@ fn Keyboard.hold(edit self) {
   modes.set([:isig], false)
   modes.set_character(:eol, control_c)
   modes.set_character(:eol2, control_z)
-  @set_modes(modes)
-  @found = found
-}
-
-pub fn Keyboard.release(edit self) {
-  if @found.take() is some(found) { @set_modes(found) }
+  @held = Held { device, found }
+  device.set_modes(modes)
 }
 
 fn Keyboard.suspend(edit self) {
-  @release()
+  @held = none
   _ = Terminal.set_input_mode(:stopped)
   @hold()
 }
@@ -80,7 +77,7 @@ pub fn start_new_row() {
 // Whether Ctrl-D came after the last key that was read, given that this key doesn't end a line.
 // Nothing else makes a terminal in line mode pass on part of one.
 fn Keyboard.was_sent_by_control_d(self) -> Bool {
-  @input.buffered().is_empty() and @modes() is some(modes) and modes.has(:icanon)
+  @input.buffered().is_empty() and @device?.modes() is some(modes) and modes.has(:icanon)
 }
 
 // Returns none at the end of the input. Each of the three keys drops the line that was being typed.

@@ -81,7 +81,8 @@ fn run_line<E>(edit editor: Editor, line: Str, print: fn(Str) fails E) -> Outcom
 }
 
 // Exits with 1 if any line was refused, so that a script can tell.
-fn run_piped(edit editor: Editor) -> u8 {
+fn run_piped(options: Options) -> u8 {
+  var editor = open(options)
   Console.print(editor.overview())
   var input = io.stdin(), exit_code: u8 = 0
   while input.read_line() is some(line) {
@@ -95,9 +96,9 @@ fn run_piped(edit editor: Editor) -> u8 {
   exit_code
 }
 
-fn greet(editor: Editor) {
+fn greeting(editor: Editor) -> Text {
   hint = if Terminal.is_terminal(:output) { " Tab completes a target's name." } else { "" }
-  Console.print("{editor.overview()}\nType help for the commands.{hint}")
+  "{editor.overview()}\nType help for the commands.{hint}"
 }
 
 // What was typed is kept nowhere else, so it's printed for the observer to copy.
@@ -162,46 +163,52 @@ fn run_typed_lines(edit editor: Editor, edit keyboard: Keyboard, edit has_warned
   }
 }
 
-// Reads what's typed at a terminal that can't have the prompt.
-fn run_without_prompt(edit editor: Editor) {
-  var keyboard = Keyboard()
-  until_stopped(() => {
-    greet(editor)
-
-    // Even if the terminal has hung up, the export may reach a log.
-    var has_warned = false, failure: io.Error? = none
-    run_typed_lines(edit editor, edit keyboard, edit has_warned) catch e { failure = e }
-    if tasks.is_canceled() { line_keys.start_new_row() }
-    leave(edit editor, reply => print_or_show(edit has_warned, reply)) catch e { failure = e }
-    keyboard.release()
-    if failure is some(e) and not tasks.is_canceled() { fail e }
-  })
+fn run_prompt_session(options: Options) {
+  screen_io.ScreenIo.hold()
+  prompt_keys.recover_control_d()
+  var editor = open(options)
+  print_raw(greeting(editor))
+  with screen_io.ScreenIo = prompt_keys.Screen {} { run_prompt(edit editor) }
+  screen_io.ScreenIo.release()
+  leave(edit editor, reply => Console.print(reply))
 }
 
-fn run_at_terminal(edit editor: Editor) {
-  terminal.prompt(screen => with screen_io.ScreenIo = screen {
-    // This has to be the inner one, or `terminal.prompt` would get the signals first.
-    until_stopped(() => {
-      greet(editor)
-      screen_io.ScreenIo.hold()
-      with Keys = prompt_keys.Unread.new() {
-        with screen_io.ScreenIo = prompt_keys.Screen {} { run_prompt(edit editor) }
-      }
+fn run_plain_session(options: Options, edit keyboard: Keyboard) {
+  var editor = open(options)
+  Console.print(greeting(editor))
 
-      screen_io.ScreenIo.release()
-      leave(edit editor, reply => Console.print(reply))
+  // Even if the terminal has hung up, the export may reach a log.
+  var has_warned = false, failure: io.Error? = none
+  run_typed_lines(edit editor, edit keyboard, edit has_warned) catch e { failure = e }
+  if tasks.is_canceled() { line_keys.start_new_row() }
+  leave(edit editor, reply => print_or_show(edit has_warned, reply))
+  if failure is some(e) and not tasks.is_canceled() { fail e }
+}
+
+// This and `run_with_prompt` take the keys before they read the files, which can take seconds.
+fn run_without_prompt(options: Options) {
+  var keyboard = Keyboard()
+  until_stopped(() => run_plain_session(options, edit keyboard))
+}
+
+fn run_with_prompt(options: Options) {
+  with Keys = prompt_keys.typed_ahead() {
+    terminal.prompt(screen => with screen_io.ScreenIo = screen {
+      // This has to be the inner one, or `terminal.prompt` would get the signals first.
+      until_stopped(() => run_prompt_session(options))
     })
-  }) catch terminal.NoTerminal(_) {
-    run_without_prompt(edit editor)
   }
 }
 
-fn run_session(edit editor: Editor) -> u8 {
-  if not Terminal.is_terminal(:input) { return run_piped(edit editor) }
-  if Terminal.is_terminal(:output) {
-    run_at_terminal(edit editor)
+fn run_session(options: Options) -> u8 {
+  if not Terminal.is_terminal(:input) { return run_piped(options) }
+
+  // `terminal.prompt` would refuse a dumb terminal, but only after the first lines had been read.
+  is_dumb = Env.get("TERM") is some(term) and term == "dumb"
+  if Terminal.is_terminal(:output) and not is_dumb {
+    run_with_prompt(options)
   } else {
-    run_without_prompt(edit editor)
+    run_without_prompt(options)
   }
 
   0
@@ -211,6 +218,10 @@ fn give_up(reason: Str) -> u8 { io.report(2, "nightseq: {system.unquoted_line(re
 
 fn main() -> u8 {
   options = cli.read<Options>("nightseq") catch e { return cli.report(e) }
-  var editor = open(options) catch e { return give_up(e.reason) }
-  run_session(edit editor) catch e { give_up("{e}") }
+  run_session(options) catch e {
+    match e {
+      CannotStart(cannot) => give_up(cannot.reason)
+      else => give_up("{e}")
+    }
+  }
 }

@@ -250,10 +250,10 @@ def a_suspended_editor_can_be_stopped(kind):
     assert ADD_M31 in last_rows(session.leave(b"")), session.screen
 
 
-def typed_before_the_start(kind, keys):
+def typed_before_the_start(kind, keys, command=EDITOR):
     """Returns a session whose keys were all typed before the editor was run."""
     wait = "echo ready; until [ -e typed ]; do sleep 0.01; done; rm typed"
-    session = Session(*kind, command=f"{wait}; {EDITOR}", awaited=b"ready")
+    session = Session(*kind, command=f"{wait}; {command}", awaited=b"ready")
     session.press(keys, b"")
     session.read_for(0.1)
     open("typed", "w").close()
@@ -291,6 +291,12 @@ def keys_do_the_same_whenever_they_come(kind, keys, exposures, moments):
         rows = last_rows(typed(kind, keys).leave(b""))
         assert rows.count(ADD_M31) == exposures, (kind, keys, typed, rows)
         assert not any(b"Refused" in row for row in rows), (kind, keys, typed, rows)
+
+
+def what_follows_the_end_is_left_for_the_shell(kind, keys):
+    session = typed_before_the_start(kind, keys + b"ls\r", command=f"{EDITOR}; head -n 1 > left")
+    session.leave(b"")
+    assert read_lines("left") == [b"ls"]
 
 
 def control_d_can_be_typed_ahead():
@@ -353,3 +359,6 @@ for kind in PROMPT, DUMB, TEE:
 # Ctrl-Space is a NUL, which is also what's left of a Ctrl-D when the terminal is made raw.
 keys_do_the_same_whenever_they_come(PROMPT, b"\0" + ADD + b"\x04", 1, RUNNING + [typed_before_the_start])
 keys_do_the_same_whenever_they_come(PROMPT, b"add m31\t\tV 1 60\r\x04", 1, ANY_TIME)
+for kind in PROMPT, DUMB:
+    what_follows_the_end_is_left_for_the_shell(kind, b"quit\r")
+    what_follows_the_end_is_left_for_the_shell(kind, b"\x04")
