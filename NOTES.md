@@ -77,8 +77,8 @@
   only if it's typed while the editor is suspended, or on an unfinished line before it's run.
 - At any terminal, `quit` and Ctrl-D ask nothing. Unless both lists are empty, they first print what
   `export` would, even straight after an export. With piped commands they print nothing.
-- At a terminal, SIGTERM and SIGHUP end the editor by that signal, and lines that haven't begun aren't
-  run. It has 10 seconds to print the export, and ends without it if the output is stuck.
+- At a terminal, lines that haven't begun aren't run after SIGTERM or SIGHUP. The editor has 10 seconds
+  to print the export, and ends without it if the output is stuck.
 - A dumb terminal exits with 0 as any other does, even after a refusal.
 - When the output goes through another program, such as tee, every line starts at the screen's left
   edge, and that program gets the replies as plain text.

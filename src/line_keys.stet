@@ -63,8 +63,10 @@ fn Keyboard.hold(edit self) {
   device.set_modes(modes)
 }
 
+pub fn Keyboard.release(edit self) { @held = none }
+
 fn Keyboard.suspend(edit self) {
-  @held = none
+  @release()
   _ = Terminal.set_input_mode(:stopped)
   @hold()
 }

@@ -133,6 +133,7 @@ fn run_prompt(edit editor: Editor) {
 // sequence isn't lost with the log.
 fn print_or_show(edit has_warned: Bool, reply: Str) {
   as_cleanup(() => io.write_stdout("{reply}\n")) catch lost {
+    if Terminal.is_terminal(:output) { fail lost }
     terminal.take_over_output(() => {
       if not has_warned {
         Console.print("The output has stopped, so replies are only shown here.")
@@ -180,7 +181,12 @@ fn run_plain_session(options: Options, edit keyboard: Keyboard) {
   // Even if the terminal has hung up, the export may reach a log.
   var has_warned = false, failure: io.Error? = none
   run_typed_lines(edit editor, edit keyboard, edit has_warned) catch e { failure = e }
-  if tasks.is_canceled() { line_keys.start_new_row() }
+  if tasks.is_canceled() {
+    // This comes first, since the signal ends the editor in the middle of a print that's stuck.
+    keyboard.release()
+    line_keys.start_new_row()
+  }
+
   leave(edit editor, reply => print_or_show(edit has_warned, reply))
   if failure is some(e) and not tasks.is_canceled() { fail e }
 }

@@ -26,6 +26,8 @@ PROMPT, DUMB, TEE = ("", "xterm"), ("", "dumb"), ("| tee -i log", "xterm")
 class Session:
     def __init__(self, pipeline, term="xterm", catalog=CATALOG, command=EDITOR, awaited=b"Type help"):
         self.screen = b""
+        if os.path.exists("after"):
+            os.remove("after")
         self.pid, self.terminal = pty.fork()
         if self.pid == 0:
             signal.signal(signal.SIGINT, signal.SIG_DFL)
@@ -80,6 +82,13 @@ class Session:
 def read_lines(name):
     with open(name, "rb") as file:
         return file.read().split(b"\n")[:-1]
+
+
+def wait_for_file(name):
+    deadline = time.monotonic() + 30
+    while not os.path.exists(name):
+        assert time.monotonic() < deadline, name
+        time.sleep(0.05)
 
 
 def last_rows(screen):
@@ -169,15 +178,22 @@ def a_signal_stops_a_paste_between_lines(kind):
     assert rows[-answered - 1:] == [HEADING] + [b"add Polaris V 1 1 under 2.000"] * answered, rows[-9:]
 
 
+def a_signal_ends_an_editor_whose_output_is_stuck():
+    session = Session(*DUMB)
+    session.press(b"add M31 V 1 60\r", b"left before twilight.")
+    session.press(b"\x13show\r", b"")  # Ctrl-S stops the output.
+    time.sleep(0.5)
+    session.signal(signal.SIGTERM)
+    wait_for_file("after")
+    session.leave(b"\x11", exit_code=143)
+
+
 def a_log_that_outlives_the_terminal_gets_both_lists():
     session = Session("| (trap '' HUP; tee log; : > ended)")
     session.press(b"add M31 V 4 600\rwant M51 V 6 600\r", b"04:59:29")
     os.close(session.terminal)
     os.waitpid(session.pid, 0)
-    deadline = time.monotonic() + 30
-    while not os.path.exists("ended"):
-        assert time.monotonic() < deadline
-        time.sleep(0.05)
+    wait_for_file("ended")
     assert read_lines("log")[-3:] == BOTH_LISTS, read_lines("log")
 
 
@@ -332,6 +348,7 @@ for kind in PROMPT, DUMB, TEE:
     a_signal_prints_both_lists(kind, signal.SIGHUP)
     a_signal_stops_a_paste_between_lines(kind)
     control_backslash_keeps_both_lists(kind)
+a_signal_ends_an_editor_whose_output_is_stuck()
 a_log_that_outlives_the_terminal_gets_both_lists()
 for kind in DUMB, TEE:
     control_c_keeps_the_rest_of_a_paste(kind, delay=0.05)
