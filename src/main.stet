@@ -106,6 +106,15 @@ fn leave<E>(edit editor: Editor, print: fn(Str) fails E) {
   if not editor.is_empty() { _ = run_line(edit editor, "export", print) }
 }
 
+// Runs `f`, which no key's signal can end. SIGTERM and SIGHUP cancel it, and end the editor once it
+// has returned. They go no further, since `terminal.prompt` would allow less time.
+fn until_stopped<E>(f: fn() fails E) {
+  sockets.ignore_signals([:int, :quit, :term, :hup], () => {
+    (_, received) = sockets.until_signal([:term, :hup], grace, f)
+    if received is some(signal) { Signals.exit_with_signal(signal) }
+  })
+}
+
 // On a raw terminal, a line feed doesn't return to the left edge.
 fn print_raw(reply: Str) { Console.print(reply.replace("\n", "\r\n") + "\r") }
 
@@ -129,6 +138,25 @@ fn run_prompt(edit editor: Editor) {
   }
 }
 
+fn run_prompt_session(options: Options) {
+  screen_io.ScreenIo.hold()
+  prompt_keys.recover_control_d()
+  var editor = open(options)
+  print_raw(greeting(editor))
+  with screen_io.ScreenIo = prompt_keys.Screen {} { run_prompt(edit editor) }
+  screen_io.ScreenIo.release()
+  leave(edit editor, reply => Console.print(reply))
+}
+
+fn run_with_prompt(options: Options) {
+  with Keys = prompt_keys.typed_ahead() {
+    terminal.prompt(screen => with screen_io.ScreenIo = screen {
+      // This has to be the inner one, or `terminal.prompt` would get the signals first.
+      until_stopped(() => run_prompt_session(options))
+    })
+  }
+}
+
 // If a program that's reading the replies ends, such as tee, they go to the terminal, so that the
 // sequence isn't lost with the log.
 fn print_or_show(edit has_warned: Bool, reply: Str) {
@@ -147,31 +175,12 @@ fn print_or_show(edit has_warned: Bool, reply: Str) {
   }
 }
 
-// Runs `f`, which no key's signal can end. SIGTERM and SIGHUP cancel it, and end the editor once it
-// has returned. They go no further, since `terminal.prompt` would allow less time.
-fn until_stopped<E>(f: fn() fails E) {
-  sockets.ignore_signals([:int, :quit, :term, :hup], () => {
-    (_, received) = sockets.until_signal([:term, :hup], grace, f)
-    if received is some(signal) { Signals.exit_with_signal(signal) }
-  })
-}
-
 fn run_typed_lines(edit editor: Editor, edit keyboard: Keyboard, edit has_warned: Bool) {
   while tasks.yield_now() and keyboard.read_line() is some(line) {
     if run_line(edit editor, line, reply => print_or_show(edit has_warned, reply)) is :quit {
       return
     }
   }
-}
-
-fn run_prompt_session(options: Options) {
-  screen_io.ScreenIo.hold()
-  prompt_keys.recover_control_d()
-  var editor = open(options)
-  print_raw(greeting(editor))
-  with screen_io.ScreenIo = prompt_keys.Screen {} { run_prompt(edit editor) }
-  screen_io.ScreenIo.release()
-  leave(edit editor, reply => Console.print(reply))
 }
 
 fn run_plain_session(options: Options, edit keyboard: Keyboard) {
@@ -191,21 +200,12 @@ fn run_plain_session(options: Options, edit keyboard: Keyboard) {
   if failure is some(e) and not tasks.is_canceled() { fail e }
 }
 
-// This and `run_with_prompt` take the keys before they read the files, which can take seconds.
 fn run_without_prompt(options: Options) {
   var keyboard = Keyboard()
   until_stopped(() => run_plain_session(options, edit keyboard))
 }
 
-fn run_with_prompt(options: Options) {
-  with Keys = prompt_keys.typed_ahead() {
-    terminal.prompt(screen => with screen_io.ScreenIo = screen {
-      // This has to be the inner one, or `terminal.prompt` would get the signals first.
-      until_stopped(() => run_prompt_session(options))
-    })
-  }
-}
-
+// At a terminal, the keys are taken before the files are read, since that can take seconds.
 fn run_session(options: Options) -> u8 {
   if not Terminal.is_terminal(:input) { return run_piped(options) }
 
