@@ -1,9 +1,7 @@
 # Notes
 
 ## Open questions
-- Should `readout` be refused if the new gap leaves a waiting exposure with no time to start, as `want`
-  would be? The ticket doesn't say. It's accepted, so that trying a gap never costs an exposure its
-  place on the list. That exposure goes on waiting, and its "Can start" is `not tonight`.
+None.
 
 ## Rules that must always hold
 1. My first exposure starts at dusk, and each later one starts exactly one readout gap after the one
@@ -33,18 +31,20 @@
 - Each exposure has its own airmass limit, which is the site's unless the observer gives another.
 - Twilight is when the Sun is 18° below the horizon, unless the site says otherwise.
 - Lengths and the gap are whole seconds.
+- A `readout` that leaves a waiting exposure no time to start is accepted. That exposure goes on
+  waiting, and shows `not tonight`.
 - `export` has a `readout` line before the `add` lines if the gap isn't the site's. If something that's
   waiting can't start with that gap, the `want` lines come first, after `readout 0`.
 - Airmass is the secant of the zenith angle, with no refraction, so it errs on the high side. It's
   printed rounded down to three decimals. An airmass equal to the limit is too high.
 - Catalog positions are precessed to the night, and are otherwise fixed, so planets can't be planned.
-  Nothing is allowed for the Moon, slewing or changing filters.
+  Nothing is allowed for slewing or changing filters.
 - A night is the longest dark stretch from its date's mean solar noon to the next. A polar night is
   cut at those noons, which are still called dusk and morning twilight. If there's no darkness, the
   editor doesn't start.
 - A longitude with the wrong sign is accepted, since it can't always be told from a right one.
 - "Tonight" is the night that's under way until its morning twilight, and then the next one, whatever
-  time zone the site keeps. Even in the middle of a night, the sequence starts at dusk.
+  time zone the site keeps.
 - Dates are from 1900 to 2199, since the formulas are fitted to the centuries around 2000.
 - Times are by the site's clocks, and name their zone on a night when the clocks change.
 - A command needs a target's whole name. Case and spaces count only where they tell two of the
@@ -66,7 +66,7 @@
 - `want`, `unwant` and `plan` always print the waiting list, and `show`, `readout` and `export` do if
   anything is waiting. `add`, `insert`, `move` and `delete` neither change nor print it.
 - Blank lines and lines that begin with # are skipped. Each line of a paste is a command of its own.
-- Refusals go to standard output with the other replies, and later lines still run.
+- Refusals go to standard output with the other replies.
 - At a terminal, Ctrl-C drops the line that's being typed, and never stops a command or a paste that's
   already running. Without the prompt, `Ctrl-\` and Ctrl-Z drop that line too. History lasts for one
   session.

@@ -61,6 +61,15 @@ and prints what `quit` would.
 the lists. To guard against that, run the editor inside `tmux` or `screen` on the far machine, and
 attach again afterward. Failing that, `export` now and then, and copy what it prints.
 
+## What to watch for
+
+- **The Moon is ignored.** A target is accepted however close it is to a full Moon.
+- **The sequence starts at dusk, even in the middle of a night.** Its first times may be over already,
+  and a target that has since set is accepted with no warning.
+- **Lines after a refusal still run, so their numbers may mean another exposure.** If you paste
+  `insert 1 M42 V 1 60` and `delete 2`, and the first is refused, the second deletes what was number 2
+  before. There's no undo.
+
 ## Having the order worked out
 
 Enter your exposures with `want`, the most important first, and then type `plan`.
