@@ -66,7 +66,9 @@ class Session:
 
     def leave(self, keys, exit_code=0):
         """Returns the lines of the screen."""
-        self.press(keys, b"exit %d.\r\n" % exit_code)
+        last_line = b"exit %d.\r\n" % exit_code
+        if keys or not self.screen.endswith(last_line):
+            self.press(keys, last_line)
         os.waitpid(self.pid, 0)
         os.close(self.terminal)
         assert read_lines("after") == read_lines("before"), "the terminal's settings have changed"
