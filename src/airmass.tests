@@ -1,12 +1,8 @@
 import time
+import ./fixtures { j2000_noon, past_meridian }
 
-// At this moment and longitude, a right ascension of 280.46° is on the meridian.
 fn track(latitude: sky.Latitude, hour_angle: F64, declination: F64) -> Track {
-  Track(
-    sky.Place { latitude, longitude: 0.0 },
-    sky.Position { right_ascension: 280.460_618_37 - hour_angle, declination },
-    Moment.from_seconds(946_728_000),
-  )
+  Track(sky.Place { latitude, longitude: 0.0 }, past_meridian(hour_angle, declination), j2000_noon)
 }
 
 test "airmass is the secant of the zenith angle, rounded down" {

@@ -1,6 +1,4 @@
-fn named(names: [Str]) -> Catalog {
-  parse("name,ra,dec\n" + names.map(name => "{name},01:00,+02:00\n").join(""))
-}
+import ./fixtures { catalog_with }
 
 fn Catalog.found(self, typed: Str) -> List<Text> { @search(typed, 3).map(target => target.name) }
 
@@ -35,30 +33,30 @@ test "a position that's out of range or could be misread is refused" {
 }
 
 test "a bad row is reported with its line" {
-  expect named(["M1", "M2", "M1"]) fails BadRow { line: 4, problem: :repeated_name }
-  expect named([each(" ", "M\u{1b}1")]) fails BadRow { line: 2, problem: :bad_name }
+  expect catalog_with(["M1", "M2", "M1"]) fails BadRow { line: 4, problem: :repeated_name }
+  expect catalog_with([each(" ", "M\u{1b}1")]) fails BadRow { line: 2, problem: :bad_name }
   expect parse("name,ra,dec\nM1,83.6,22:01") fails BadRow { line: 2, problem: :bad_ra }
   expect parse("name,ra,dec\nM1,05:34,north") fails BadRow { line: 2, problem: :bad_dec }
   expect parse("name,ra\nM1,05:34") fails csv.RecordError { .. }
 }
 
 test "a whole name is found whatever its case and spaces" {
-  expect named(["NGC 89", "NGC 891"]).lookup(each("ngc891", "NGC 891", "Ngc 8 91"))?.name
+  expect catalog_with(["NGC 89", "NGC 891"]).lookup(each("ngc891", "NGC 891", "Ngc 8 91"))?.name
     == "NGC 891"
 }
 
 test "a partial name isn't taken for a target, even if only one matches" {
-  expect named(["M31"]).lookup(each("M3", "")) is none
+  expect catalog_with(["M31"]).lookup(each("M3", "")) is none
 }
 
 test "names that differ only in case have to be typed exactly" {
-  catalog = named(["mu Cep", "MU Cep"])
+  catalog = catalog_with(["mu Cep", "MU Cep"])
   expect catalog.lookup("mu Cep")?.name == "mu Cep" and catalog.lookup("MU Cep")?.name == "MU Cep"
   expect catalog.lookup("mu cep") is none
 }
 
 test "a search ranks partial and abbreviated names" {
-  catalog = named(["M31", "M13", "M3", "Orion Nebula", "Owl Nebula", "NGC 7331"])
+  catalog = catalog_with(["M31", "M13", "M3", "Orion Nebula", "Owl Nebula", "NGC 7331"])
   expect catalog.found("m3") == ["M3", "M31", "M13"]
   expect catalog.found("ORINEB") == ["Orion Nebula"]
   expect catalog.found("n 7331") == ["NGC 7331"]
@@ -91,7 +89,7 @@ test "only case and spaces are ignored in a name" {
   }
 
   for listed in spellings {
-    catalog = named([written(listed)])
+    catalog = catalog_with([written(listed)])
     for typed in spellings {
       expect (catalog.lookup(written(typed)) is not none) == (plain(typed) == plain(listed))
     }
@@ -99,13 +97,13 @@ test "only case and spaces are ignored in a name" {
 }
 
 test "long names that differ only at the end aren't confused" {
-  catalog = named(["2MASS J05351646-0523230"])
+  catalog = catalog_with(["2MASS J05351646-0523230"])
   expect catalog.lookup("2mass j05351646-0523230") is not none
   expect catalog.lookup(each("2MASS J05351646-0523231", "2MASS J05351646+0523230")) is none
 }
 
 test "names that differ only in spaces have to be typed exactly" {
-  catalog = named(["Sh2 11", "Sh 211"])
+  catalog = catalog_with(["Sh2 11", "Sh 211"])
   expect catalog.lookup("Sh2 11")?.name == "Sh2 11" and catalog.lookup("Sh 211")?.name == "Sh 211"
   expect catalog.lookup(each("Sh211", "sh2 11")) is none
 }
@@ -117,8 +115,8 @@ test "a name whose number repeats part of its prefix is found first" {
 }
 
 test "a search takes its words in any order, but prefers the one that was typed" {
-  expect named(["Orion Nebula"]).found("neb ori") == ["Orion Nebula"]
-  expect named(["3C 1", "3C 345"]).found("3c 3") == ["3C 345", "3C 1"]
+  expect catalog_with(["Orion Nebula"]).found("neb ori") == ["Orion Nebula"]
+  expect catalog_with(["3C 1", "3C 345"]).found("3c 3") == ["3C 345", "3C 1"]
 }
 
 test "a file with no targets isn't taken for a catalog" {

@@ -1,6 +1,6 @@
 import text_search
 import ./catalog
-import ./fixtures { catalog_of, kitt_peak, numbered, series, targets }
+import ./fixtures { catalog_with, kitt_peak, numbered, series, targets }
 
 // Returns the whole line that each candidate would make.
 fn completed(typed: Str) -> List<Text> {
@@ -58,9 +58,9 @@ test "a name that goes on like a filter is still completed" {
 }
 
 test "past a filter, another match is listed only if it would be ruled out" {
-  nova = catalog.parse(catalog_of(["M31", "M31 Nova", "M31 V10", "M31 V11", "M31 V2"]))
+  nova = catalog_with(["M31", "M31 Nova", "M31 V10", "M31 V11", "M31 V2"])
   expect complete(nova, ["V"], "add M31 V").candidates == ["M31 V2 ", "M31 V10 ", "M31 V11 "]
-  vega = catalog.parse(catalog_of(["Vega", "Vega Variable"]))
+  vega = catalog_with(["Vega", "Vega Variable"])
   expect complete(vega, ["V"], "add Vega V").candidates == ["Vega Variable ", "Vega "]
 }
 
@@ -109,7 +109,7 @@ fn filled_in(candidates: [Text], typed: Str) -> Text? {
 
 test "in any catalog, Tab rules out no target that matched" (families: Families) {
   names = names_of(families)
-  listed = catalog.parse(catalog_of(names))
+  listed = catalog_with(names)
   for verb in ["add", "insert 1", "find"] {
     for typed in ["", "n", "N", "ng", "NG 1", "g 10", "NG V", "ng V1", "no", "Ν", "1"] {
       matches = names.filter(name => is_match(name, typed))

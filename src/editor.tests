@@ -1,9 +1,13 @@
 import time
 import ./airmass
-import ./fixtures { catalog_of, kitt_peak, night_of, numbered, targets }
+import ./fixtures { catalog_with, kitt_peak, night_of, numbered, targets }
+
+fn empty_editor(observatory: Site, listed: Catalog) -> Editor {
+  Editor(observatory, listed, Sequence(night_of(observatory), observatory.readout_seconds, []))
+}
 
 fn editor_after(lines: [Str]) -> Editor {
-  var editor = Editor(kitt_peak(), targets(), Sequence(night_of(kitt_peak()), 20, []))
+  var editor = empty_editor(kitt_peak(), targets())
   for line in lines { _ = editor.run(line) }
   editor
 }
@@ -65,7 +69,7 @@ test "help lists every command, and the site's filters" {
 
 test "help gives the site's own readout and limit" {
   observatory = Site { ..kitt_peak(), readout_seconds: 7, airmass_limit: 1.5 }
-  var editor = Editor(observatory, targets(), Sequence(night_of(observatory), 7, []))
+  var editor = empty_editor(observatory, targets())
   expect editor.reply("help").contains("takes 7s.\nThe usual airmass limit is 1.500.")
 }
 
@@ -81,7 +85,7 @@ test "find says when each match is well placed" {
 
 test "find says that there are more only if it leaves some out" {
   size = each(20, 21)
-  var editor = Editor(kitt_peak(), numbered(size), Sequence(night_of(kitt_peak()), 20, []))
+  var editor = empty_editor(kitt_peak(), numbered(size))
   lines = editor.reply("find hd").lines()
   expect lines.count(line => line.starts_with("HD ")) == 20
   expect lines.any(line => line.starts_with("There are more.")) == (size == 21)
@@ -132,8 +136,7 @@ fn Step.line(self, site: Site) -> Text {
 
 test "whatever commands made the two lists, their export makes them again" (steps: Steps) {
   observatory = Site { ..kitt_peak(), filters: ["V", "v", "under", "60"] }
-  listed = catalog.parse(catalog_of(awkward_names))
-  var fresh = Editor(observatory, listed, Sequence(night_of(observatory), 20, []))
+  var fresh = empty_editor(observatory, catalog_with(awkward_names))
   var editor = copy fresh
   _ = editor.run("add MU Cep under 1 60")
   _ = editor.run("want mu Cep 60 1 60")

@@ -1,27 +1,18 @@
 import random
-import time
+import ./fixtures { equator_night, past_meridian }
 import ./sequence { Target }
-import ./sky
 
-// Two minutes on the equator. A star there is at airmass 2 when it's 60° from the meridian, and
-// then changes by 0.001 in about 4 s.
-fn short_night() -> Night {
-  Night {
-    evening: time.Date { year: 2000, month: 1, day: 1 },
-    place: sky.Place { latitude: 0.0, longitude: 0.0 },
-    dusk: Moment.from_seconds(946_728_000),
-    dawn: 120,
-  }
-}
+// Near airmass 2, a star's airmass there changes by 0.001 in about 4 s.
+const two_minutes = equator_night(120)
 
 // How far past the meridian each star is at dusk. Two rise in the night, and two set.
 const hour_angles: List<F64> = [-60.25, -60.05, -59.0, 0.0, 59.0, 59.7, 59.9]
 
 // Its name is its index in the two lists together, so that no two are the same.
 fn drawn_exposure(edit rng: random.Rng, index: Size) -> Exposure {
-  right_ascension = 280.460_618_37 - hour_angles[rng.below(hour_angles.size)]
+  j2000 = past_meridian(hour_angles[rng.below(hour_angles.size)])
   Exposure {
-    target: Target { name: "{index}", j2000: sky.Position { right_ascension, declination: 0.0 } },
+    target: Target { name: "{index}", j2000 },
     filter: "V",
     count: 1 + rng.below(2),
     length: 1 + rng.below(24),
@@ -55,7 +46,7 @@ fn model(before: Sequence, waiting: [Exposure]) -> Sequence {
 test "the plan is the one that's found by laying out every order" (seed: u32) {
   var rng = random.new(seed)
   for gap in [0, 1, 7] {
-    var before = Sequence(short_night(), gap, []), waiting = List<Exposure>()
+    var before = Sequence(two_minutes, gap, []), waiting = List<Exposure>()
     for _ in 0..rng.below(5) {
       before.apply(
         :insert(before.slots.size, drawn_exposure(edit rng, before.slots.size))
@@ -78,23 +69,23 @@ test "the plan is the one that's found by laying out every order" (seed: u32) {
 }
 
 fn overhead(length: sequence.Length) -> Exposure {
-  j2000 = sky.Position { right_ascension: 280.460_618_37, declination: 0.0 }
+  j2000 = past_meridian(0.0)
   Exposure { target: Target { name: "Z", j2000 }, filter: "V", count: 1, length, limit: 2.0 }
 }
 
 test "a sequence of 100 exposures can be planned, and one of 101 can't" {
-  hundred = Sequence(short_night(), 0, List.filled(100, overhead(1)))
+  hundred = Sequence(two_minutes, 0, List.filled(100, overhead(1)))
   longer = make(hundred, [overhead(1)]).sequence
   expect longer.slots.size == 101
   expect make(longer, [overhead(1)]) fails Refusal.too_many_kept
 }
 
 test "a planned exposure may end a second before twilight, with its readout after it" {
-  before = Sequence(short_night(), 10, [overhead(50)])
+  before = Sequence(two_minutes, 10, [overhead(50)])
   expect make(before, [overhead(60), overhead(59)]).waiting == [overhead(60)]
 }
 
 test "of several exposures that are the same, those that don't fit go on waiting" {
-  planned = make(Sequence(short_night(), 0, [overhead(50)]), List.filled(3, overhead(50)))
+  planned = make(Sequence(two_minutes, 0, [overhead(50)]), List.filled(3, overhead(50)))
   expect planned.sequence.slots.size == 2 and planned.waiting == [overhead(50), overhead(50)]
 }

@@ -1,15 +1,6 @@
-import time
+import ./fixtures { equator_night, past_meridian }
 
-// Ten hours on the equator, where a star on the celestial equator is under an airmass of 2 for a
-// little less than four hours each side of the meridian.
-fn equator_night() -> Night {
-  Night {
-    evening: time.Date { year: 2000, month: 1, day: 1 },
-    place: sky.Place { latitude: 0.0, longitude: 0.0 },
-    dusk: Moment.from_seconds(946_728_000),
-    dawn: 36_000,
-  }
-}
+const ten_hours = equator_night(36_000)
 
 // `hour_angle` is how many degrees past the meridian the star is at dusk.
 table Star | hour_angle: F64 {
@@ -19,11 +10,11 @@ table Star | hour_angle: F64 {
 }
 
 fn frames(star: Star, count: Count, length: Length, limit: airmass.Limit = 2.0) -> Exposure {
-  j2000 = sky.Position { right_ascension: 280.460_618_37 - star.hour_angle, declination: 0.0 }
+  j2000 = past_meridian(star.hour_angle)
   Exposure { target: Target { name: star.name, j2000 }, filter: "V", count, length, limit }
 }
 
-fn planned(exposures: [Exposure]) -> Sequence { Sequence(equator_night(), 10, exposures) }
+fn planned(exposures: [Exposure]) -> Sequence { Sequence(ten_hours, 10, exposures) }
 
 fn Sequence.times(self) -> Text {
   @slots.map(slot => "{slot.exposure.target.name} {slot.start}-{slot.end}").join(", ")
@@ -132,7 +123,7 @@ test "edits are accepted, refused and timed as in a plain model" (steps: List<St
 test "an exposure can start at just the seconds from which it would be accepted" {
   // Under the lax limit it's up all night, and under the other it rises and sets.
   exposure = frames(:rising, 3, 600, each(2.0, 9.0))
-  [window] = exposure.start_times(equator_night(), 10) else panic("it's up once")
+  [window] = exposure.start_times(ten_hours, 10) else panic("it's up once")
   for start in [window.first - 1, window.first, window.last, window.last + 1] {
     if start < 0 { continue }
     filler: List<Exposure> = if start == 0 { [] } else { [frames(:rising, 1, start - 10, 99.0)] }
@@ -145,7 +136,7 @@ test "an exposure can start at just the seconds from which it would be accepted"
 }
 
 test "an exposure that only just fits has one second to start at" {
-  starts = frames(:rising, 1, 35_999, 9.0).start_times(equator_night(), 10)
+  starts = frames(:rising, 1, 35_999, 9.0).start_times(ten_hours, 10)
   expect starts == [Window { first: 0, last: 0 }]
-  expect frames(:rising, each(1, 86_400), 36_000, 9.0).start_times(equator_night(), 10).is_empty()
+  expect frames(:rising, each(1, 86_400), 36_000, 9.0).start_times(ten_hours, 10).is_empty()
 }
