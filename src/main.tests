@@ -214,8 +214,21 @@ test "positions that are marked J2000, or not at all, are used" with scenarios {
   })
 }
 
-fn screen(editor: HostProcess) -> Text {
-  var pane = tui.Pane.new(80, 24, 0)
+// The kinds of terminal. Only the first has the prompt, and the last stands for `| tee -i log`.
+type Setup = prompt | dumb | piped_output
+
+fn start_at(setup: Setup) -> HostProcess {
+  term = if setup is :dumb { "dumb" } else { "xterm" }
+  start_command(
+    "TERM={term} {january}",
+    has_piped_output: setup is :piped_output,
+    has_terminal: true,
+  )
+}
+
+// What a terminal with this many rows would show now.
+fn screen(editor: HostProcess, rows: tui.Dimension = 24) -> Text {
+  var pane = tui.Pane.new(80, rows, 0)
   _ = pane.push(editor.terminal_output().bytes)
   pane.frame(0).text()
 }
@@ -233,7 +246,7 @@ const control_d = "\u{4}"
 
 test "at a terminal, Tab completes a target and Up recalls a command" with scenarios {
   at_kitt_peak(() => {
-    editor = start_command(january, has_terminal: true)
+    editor = start_at(:prompt)
     press(editor, "", ">")
     press(editor, "add andgal\t", "> add Andromeda Galaxy")
     press(editor, "V 1 60\r", "1  19:04:32  19:05:32  Andromeda Galaxy")
@@ -253,7 +266,7 @@ test "at a terminal, Tab completes a target and Up recalls a command" with scena
 
 test "at a terminal, Tab leaves one of the site's filters in place" with scenarios {
   at_kitt_peak(() => {
-    editor = start_command(january, has_terminal: true)
+    editor = start_at(:prompt)
     press(editor, "", ">")
     press(editor, "add Crab Nebula R\t 1 60\r", "Crab Nebula  R")
   })
@@ -263,7 +276,7 @@ fn write_catalog(names: [Text]) { scenarios.write_file("catalog.csv", catalog_of
 
 // Types the text and Tab at a new editor. Returns the line that this leaves, and the rows below it.
 fn after_tab(typed: Str, tabs: Str = "\t") -> (Text, Text) {
-  editor = start_command(january, has_terminal: true)
+  editor = start_at(:prompt)
   press(editor, "", ">")
   press(editor, typed, "> {typed}".trim_end())
   editor.type_text(tabs)
@@ -323,7 +336,7 @@ test "more Tabs and Shift-Tab pick nothing from the list" with scenarios {
   at_kitt_peak(() => {
     rows = series("TOI-", 1000, 5999).map(name => "{name},02:00:00,+60:00:00\n")
     scenarios.write_file("catalog.csv", "name,ra,dec\n" + rows.join(""))
-    editor = start_command(january, has_terminal: true)
+    editor = start_at(:prompt)
     press(editor, "", ">")
     press(editor, "add TOI-2", "> add TOI-2")
     for key in ["\t", "\t", "\t", "\t", "\t", shift_tab] {
@@ -339,7 +352,7 @@ test "more Tabs and Shift-Tab pick nothing from the list" with scenarios {
 
 test "a name can be finished after two Tabs, however fast they come" with scenarios {
   at_kitt_peak(() => {
-    editor = start_command(january, has_terminal: true)
+    editor = start_at(:prompt)
     press(editor, "", ">")
     pause = each(0s, 1s)
     for keys in ["add ngc 2", "\t", "\t", "53 V 1 60\r"] {
@@ -384,15 +397,13 @@ table Begun | text: Str {
 
 // Types the text again before each run of keys, and returns the lines that they leave.
 fn lines_after(typed: Str, runs: [Text]) -> List<Text> {
-  editor = start_command(january, has_terminal: true)
+  editor = start_at(:prompt)
   press(editor, "", ">")
 
   // A mark shows where each line ends, and Ctrl-C leaves it on the screen.
   editor.type_text(runs.map(keys => "{typed}{keys}|{control_c}").join("") + control_d)
   expect editor.wait_for_exit(1m) == 0
-  var pane = tui.Pane.new(80, 200, 0)
-  _ = pane.push(editor.terminal_output().bytes)
-  shown = pane.frame(0).text()
+  shown = screen(editor, rows: 200)
   lines = shown.lines().filter(row => row.has('|')).map(row => Text(row.cut('|').0[2..]))
   expect lines.size == runs.size
   lines
@@ -417,7 +428,7 @@ test "no run of keys fills in more than first Tabs would" with scenarios {
 
 test "each line of a paste is a command" with scenarios {
   at_kitt_peak(() => {
-    editor = start_command(january, has_terminal: true)
+    editor = start_at(:prompt)
     press(editor, "", ">")
     press(editor, "\u{1b}[200~add M31 V 1 60\radd M33 V 1 60\u{1b}[201~\r", "2  19:05:52")
     editor.type_text("quit\r")
@@ -427,18 +438,17 @@ test "each line of a paste is a command" with scenarios {
 
 test "a dumb terminal gets plain lines" with scenarios {
   at_kitt_peak(() => {
-    editor = start_command("TERM=dumb {january}", has_terminal: true)
+    editor = start_at(:dumb)
     press(editor, "add M31 V 1 60\r", "1  19:04:32  19:05:32  M31")
     editor.type_text("quit\r")
     expect editor.wait_for_exit(1s) == 0
   })
 }
 
-// Just before and after the prompt has the keys, and always at a dumb terminal, Ctrl-C arrives as a
-// signal.
-test "Ctrl-C keeps the sequence even when it arrives as a signal" with scenarios {
+// Once the editor has taken the keys, Ctrl-C comes as a byte. But `kill` can still send its signal.
+test "SIGINT keeps the sequence at a terminal" with scenarios {
   at_kitt_peak(() => {
-    editor = start_command("TERM={each("xterm", "dumb")} {january}", has_terminal: true)
+    editor = start_at(each(:prompt, :dumb))
     press(editor, "add M31 V 1 60\r", "1  19:04:32  19:05:32  M31")
     editor.signal(:int)
     expect editor.wait_for_exit(10s) is none
@@ -450,17 +460,16 @@ type Keystrokes = add | refused | find | control_c | interrupt
 
 test "at any terminal, the sequence lasts until the observer quits" with scenarios {
   at_kitt_peak(() => {
-    (term, session) = (each("xterm", "dumb"), [each(Keystrokes.all), each(Keystrokes.all)])
-    editor = start_command("TERM={term} {january}", has_terminal: true)
+    (setup, session) = (each(Setup.prompt, :dumb), [each(Keystrokes.all), each(Keystrokes.all)])
+    editor = start_at(setup)
     press(editor, "add M31 V 1 60\r", "left before twilight")
     for keys in session {
       match keys {
         :add => editor.type_text("add M31 V 1 60\r")
         :refused => editor.type_text("delete 99\r")
         :find => editor.type_text("find vega\r")
-        // A real terminal that isn't raw turns this key into the signal, but the fake one doesn't.
-        :control_c if term != "dumb" => editor.type_text("delete 1{control_c}")
-        :control_c | :interrupt => editor.signal(:int)
+        :control_c => editor.type_text("delete 1{control_c}")
+        :interrupt => editor.signal(:int)
       }
 
       expect editor.wait_for_exit(6s) is none
@@ -485,31 +494,30 @@ test "Ctrl-C still stops piped commands" with scenarios {
 }
 
 // Leaves by quit or by Ctrl-D, and returns the exit code and the lines that are printed meanwhile.
-fn leave_by(editor: HostProcess, keys: Str, term: Str) -> (Int?, List<Text>) {
+fn leave_by(editor: HostProcess, keys: Str, setup: Setup) -> (Int?, List<Text>) {
   expect editor.wait_for_exit(1s) is none
   rows_before = screen(editor).trim_end().lines().size
 
   // A real terminal that isn't raw turns this key into the end of input, but the fake one doesn't.
-  if keys == control_d and term == "dumb" { editor.close_input() } else { editor.type_text(keys) }
+  if keys == control_d and setup is :dumb { editor.close_input() } else { editor.type_text(keys) }
   exit_code = editor.wait_for_exit(1s)
   (exit_code, screen(editor).trim_end().lines()[rows_before..].map(row => Text(row.trim_end())))
 }
 
 test "leaving any terminal prints the sequence as export would" with scenarios {
   at_kitt_peak(() => {
-    (term, keys) = (each("xterm", "dumb"), each("quit\r", control_d))
-    editor = start_command("TERM={term} {january}", has_terminal: true)
+    (setup, keys) = (each(Setup.prompt, :dumb), each("quit\r", control_d))
+    editor = start_at(setup)
     press(editor, "add ngc7331 V 3 10m\r", "left before twilight")
     press(editor, "insert 1 M31 R 18 300\r", "Refused")
     if each(false, true) { press(editor, "export\r", "under 2.000\n") }
 
-    (exit_code, printed) = leave_by(editor, keys, term)
+    (exit_code, printed) = leave_by(editor, keys, setup)
     expect printed == ["# {heading.trim_end()}", "add NGC 7331 V 3 600 under 2.000"]
     expect exit_code == 0
   })
 }
 
-type Setup = prompt | dumb | piped_output
 type Ending = quit | end_of_input | term | hup
 
 // What's typed last, which the editor may be in the middle of when it's told to stop.
@@ -520,20 +528,9 @@ table LastKeys | text: Str {
   many_lines   | "add M33 V 1 60\radd M45 V 1 60\radd M81 V 1 60\r"
 }
 
-fn start_at(setup: Setup) -> HostProcess {
-  term = if setup is :dumb { "dumb" } else { "xterm" }
-  start_command(
-    "TERM={term} {january}",
-    has_piped_output: setup is :piped_output,
-    has_terminal: true,
-  )
-}
-
 // The replies, as they're left on the screen or in the pipe.
 fn replies(editor: HostProcess, setup: Setup) -> List<Text> {
-  var pane = tui.Pane.new(80, 100, 0)
-  _ = pane.push(editor.terminal_output().bytes)
-  shown = if setup is :piped_output { editor.stdout() } else { pane.frame(0).text() }
+  shown = if setup is :piped_output { editor.stdout() } else { screen(editor, rows: 100) }
   shown.trim_end().lines().map(row => Text(row.trim_end()))
 }
 
@@ -544,7 +541,7 @@ test "however a session at a terminal ends, it prints all that was accepted" wit
     editor.type_text("add M31 V 1 60\rwant M51 V 6 600\r")
     expect becomes_true(1s, () => editor.stdout().contains("Waiting:"))
 
-    // These are what Ctrl-C and Ctrl-\ send, and neither ends it.
+    // These are what Ctrl-C and Ctrl-\ would usually send, and neither ends it.
     editor.signal(:int)
     editor.signal(:quit)
     expect editor.wait_for_exit(1m) is none
@@ -597,22 +594,22 @@ test "a signal stops piped commands with no export" with scenarios {
 
 test "Tab completes a wanted target, and leaving prints what's waiting" with scenarios {
   at_kitt_peak(() => {
-    editor = start_command(january, has_terminal: true)
+    editor = start_at(:prompt)
     press(editor, "", ">")
     press(editor, "want orineb\t", "> want Orion Nebula")
     press(editor, "Ha 2 5m under 1.5\r", "Waiting:")
-    expect leave_by(editor, control_d, "xterm")
+    expect leave_by(editor, control_d, :prompt)
       == (0, ["# {heading.trim_end()}", "want Orion Nebula Ha 2 300 under 1.500"])
   })
 }
 
 test "leaving with an empty sequence prints nothing" with scenarios {
   at_kitt_peak(() => {
-    (term, keys) = (each("xterm", "dumb"), each("quit\r", control_d))
-    editor = start_command("TERM={term} {january}", has_terminal: true)
+    (setup, keys) = (each(Setup.prompt, :dumb), each("quit\r", control_d))
+    editor = start_at(setup)
     press(editor, "add M31 V 1 60\r", "left before twilight")
     editor.type_text("delete 1\r")
-    expect leave_by(editor, keys, term) == (0, [])
+    expect leave_by(editor, keys, setup) == (0, [])
   })
 }
 
@@ -625,10 +622,10 @@ test "piped commands print nothing more as they end" with scenarios {
 
 test "what's printed on leaving makes the same sequence in a new editor" with scenarios {
   at_kitt_peak(() => {
-    editor = start_command(january, has_terminal: true)
+    editor = start_at(:prompt)
     press(editor, "add crabnebula Ha 2 5m under 1.75\r", "Crab Nebula")
     press(editor, "insert 1 m31 V 3 90\r", "M31")
-    (_, printed) = leave_by(editor, control_d, "xterm")
+    (_, printed) = leave_by(editor, control_d, :prompt)
 
     again = run_command(january, input: printed.join("\n"))
     expect again.exit_code == 0
@@ -638,17 +635,17 @@ test "what's printed on leaving makes the same sequence in a new editor" with sc
 
 test "leaving prints the gap with the sequence" with scenarios {
   at_kitt_peak(() => {
-    editor = start_command(january, has_terminal: true)
+    editor = start_at(:prompt)
     press(editor, "add M31 V 4 600\r", "19:45:32")
     press(editor, "readout 5\r", "19:44:47")
-    expect leave_by(editor, control_d, "xterm")
+    expect leave_by(editor, control_d, :prompt)
       == (0, ["# {heading.trim_end()}", "readout 5", "add M31 V 4 600 under 2.000"])
   })
 }
 
 test "with its output piped, the editor draws nothing and prints plain replies" with scenarios {
   at_kitt_peak(() => {
-    editor = start_command(january, has_piped_output: true, has_terminal: true)
+    editor = start_at(:piped_output)
     editor.type_text("add ngc7331 V 3 10m\rdelete 2\rquit\r")
     expect editor.wait_for_exit(1s) == 0
     expect editor.terminal_output() == ""
