@@ -3,6 +3,7 @@
 
 This shows what the simulated one can't: a second program that writes to it, and real sizes.
 """
+import collections
 import os
 import pty
 import re
@@ -19,12 +20,31 @@ ADD_M31 = b"add M31 V 1 60 under 2.000"
 HEADING = b"# Kitt Peak, night of 2027-01-07: dusk 19:04:32, morning twilight 06:01:10"
 BOTH_LISTS = [HEADING, b"add M31 V 4 600 under 2.000", b"want M51 V 6 600 under 2.000"]
 
-# The kinds of terminal, each as what follows the command, and TERM.
-PROMPT, DUMB, TEE = ("", "xterm"), ("", "dumb"), ("| tee -i log", "xterm")
+# A kind of terminal is what follows the editor's command, and TERM.
+Kind = collections.namedtuple("Kind", "pipeline term", defaults=["", "xterm"])
+PROMPT = Kind()
+DUMB = Kind(term="dumb")
+TEE = Kind("| tee -i log")
+BARE_TEE = Kind("| tee log")  # Without -i, SIGINT ends tee.
+BARE_TEE_WITH_ERRORS = Kind("2>&1 | tee log")
+BARE_TEE_THEN_CAT = Kind("| tee log | cat")
+LASTING_TEE = Kind("| (trap '' HUP; tee log; : > ended)")  # It outlives the terminal.
+
+CTRL_SPACE = b"\x00"
+CTRL_C = b"\x03"
+CTRL_D = b"\x04"
+CTRL_Q = b"\x11"
+CTRL_S = b"\x13"
+CTRL_Z = b"\x1a"
+CTRL_BACKSLASH = b"\x1c"
+SIGNAL_KEYS = [CTRL_C, CTRL_Z, CTRL_BACKSLASH]
+CONTROL_KEYS = [bytes([code]) for code in [*range(32), 127]]
+ESC = b"\x1b"
+PASTE_START, PASTE_END = ESC + b"[200~", ESC + b"[201~"
 
 
 class Session:
-    def __init__(self, pipeline, term="xterm", catalog=CATALOG, command=EDITOR, awaited=b"Type help"):
+    def __init__(self, kind, catalog=CATALOG, command=EDITOR, awaited=b"Type help"):
         self.screen = b""
         if os.path.exists("after"):
             os.remove("after")
@@ -36,9 +56,9 @@ class Session:
             # of a signal is left off the screen.
             script = (
                 f"trap : INT QUIT; ulimit -c 0; stty -g > before; exec 3>&2 2> /dev/null; "
-                f'{command} 2>&3 {pipeline}; code=${{PIPESTATUS[0]}}; stty -g > after; echo "exit $code."'
+                f'{command} 2>&3 {kind.pipeline}; code=${{PIPESTATUS[0]}}; stty -g > after; echo "exit $code."'
             )
-            os.environ.update(TERM=term, EXAMPLE=EXAMPLE, CATALOG=catalog)
+            os.environ.update(TERM=kind.term, EXAMPLE=EXAMPLE, CATALOG=catalog)
             os.execvp("bash", ["bash", "-c", script])
         self.press(b"", awaited)
 
@@ -99,7 +119,7 @@ def last_rows(screen):
 
 
 def tables_start_at_the_left_edge(keys):
-    session = Session("| tee log")
+    session = Session(BARE_TEE)
     for _ in range(10):
         session.press(b"add M31 V 1 60\r", b"left before twilight.")
     screen, log = session.leave(keys), read_lines("log")
@@ -111,21 +131,21 @@ def tables_start_at_the_left_edge(keys):
     rows = iter(screen)
     for line in log:
         assert line in rows, (line, screen)
-    assert not any(b"\x1b" in line or b"\r" in line for line in log), log
+    assert not any(ESC in line or b"\r" in line for line in log), log
     assert sum(b"1  19:04:32  19:05:32" in line for line in log) == 10, log
     assert log[-10:] == [ADD_M31] * 10, log
 
 
-def control_c_keeps_the_sequence(pipeline, is_logged, sends_signal=False):
-    session = Session(pipeline)
+def control_c_keeps_the_sequence(kind, is_logged, sends_signal=False):
+    session = Session(kind)
     session.press(b"add M31 V 1 60\r", b"left before twilight.")
     session.press(b"delete 1", b"delete 1")
-    session.press(b"\x03", b"^C")
+    session.press(CTRL_C, b"^C")
     if sends_signal:
         os.killpg(session.pid, signal.SIGINT)
         time.sleep(1)  # A reply that tee took just before it ended would be lost with it.
     session.press(b"add M33 V 1 60\r", b"2  19:05:52  19:06:52  M33")
-    screen, log = session.leave(b"\x04"), read_lines("log")
+    screen, log = session.leave(CTRL_D), read_lines("log")
 
     exported = [ADD_M31, b"add M33 V 1 60 under 2.000"]
     assert screen[screen.index(ADD_M31):][:2] == exported, screen
@@ -134,11 +154,11 @@ def control_c_keeps_the_sequence(pipeline, is_logged, sends_signal=False):
 
 
 def keys_wait_for_a_running_command(keys, exposures):
-    session = Session("")
+    session = Session(PROMPT)
     session.wait_for_prompt()
 
     # The replies are far more than a terminal buffers, so the paste can't end until they're read.
-    paste = b"\x1b[200~" + b"add M31 V 1 60\r" * 100 + b"\x1b[201~\r"
+    paste = PASTE_START + b"add M31 V 1 60\r" * 100 + PASTE_END + b"\r"
     session.press(paste, b"left before twilight.")
     screen = session.leave(keys)
 
@@ -148,7 +168,7 @@ def keys_wait_for_a_running_command(keys, exposures):
 
 
 def a_signal_prints_both_lists(kind, number):
-    session = Session(*kind)
+    session = Session(kind)
     session.press(b"add M31 V 4 600\r", b"left before twilight.")
     session.press(b"want M51 V 6 600\r", b"04:59:29")
     session.signal(number)
@@ -158,11 +178,11 @@ def a_signal_prints_both_lists(kind, number):
 
 
 def a_signal_stops_a_paste_between_lines(kind):
-    session = Session(*kind)
+    session = Session(kind)
     paste = b"add Polaris V 1 1\r" * 200
     if kind == PROMPT:
         session.wait_for_prompt()
-        paste = b"\x1b[200~" + paste + b"\x1b[201~\r"
+        paste = PASTE_START + paste + PASTE_END + b"\r"
     else:
         # While the output is full, the terminal holds its echo back, even until after the export.
         modes = termios.tcgetattr(session.terminal)
@@ -181,17 +201,17 @@ def a_signal_stops_a_paste_between_lines(kind):
 
 
 def a_signal_ends_an_editor_whose_output_is_stuck():
-    session = Session(*DUMB)
+    session = Session(DUMB)
     session.press(b"add M31 V 1 60\r", b"left before twilight.")
-    session.press(b"\x13show\r", b"")  # Ctrl-S stops the output.
+    session.press(CTRL_S + b"show\r", b"")  # Ctrl-S stops the output.
     time.sleep(0.5)
     session.signal(signal.SIGTERM)
     wait_for_file("after")
-    session.leave(b"\x11", exit_code=143)
+    session.leave(CTRL_Q, exit_code=143)
 
 
 def a_log_that_outlives_the_terminal_gets_both_lists():
-    session = Session("| (trap '' HUP; tee log; : > ended)")
+    session = Session(LASTING_TEE)
     session.press(b"add M31 V 4 600\rwant M51 V 6 600\r", b"04:59:29")
     os.close(session.terminal)
     os.waitpid(session.pid, 0)
@@ -200,32 +220,32 @@ def a_log_that_outlives_the_terminal_gets_both_lists():
 
 
 def control_backslash_keeps_both_lists(kind):
-    session = Session(*kind)
+    session = Session(kind)
     session.press(b"add M31 V 4 600\r", b"left before twilight.")
-    session.press(b"\x1c", b"")
+    session.press(CTRL_BACKSLASH, b"")
     time.sleep(0.5)
     session.press(b"want M51 V 6 600\r", b"04:59:29")
-    screen = session.leave(b"\x04")
+    screen = session.leave(CTRL_D)
     assert last_rows(screen)[-3:] == BOTH_LISTS, screen
     assert b".stet:" not in session.screen, screen
 
 
 def control_c_keeps_the_rest_of_a_paste(kind, delay):
-    session = Session(*kind)
+    session = Session(kind)
     paste = b"add Polaris V 1 60\r" * 100
     paste += b"".join(b"want Polaris R %d 60\r" % count for count in range(1, 17))
     session.press(paste + b"plan\radd M81 B 1 60\radd M82 B 1 60\r", b"")
     session.read_for(delay)
-    session.press(b"\x03", b"")
+    session.press(CTRL_C, b"")
     session.read_for(1.5)
-    exported = session.leave_with_export(b"\x04")
+    exported = session.leave_with_export(CTRL_D)
     assert len(exported) == 118, exported[-3:]
     assert exported[-2:] == [b"add M81 B 1 60 under 2.000", b"add M82 B 1 60 under 2.000"]
 
 
 def no_key_drops_an_entered_line(kind, key):
     """Presses the key between lines and within them, while earlier lines are waiting to run."""
-    session = Session(*kind)
+    session = Session(kind)
     lines = [b"add Polaris V 1 %d" % length for length in range(1, 101)]
 
     # The replies are far more than a terminal buffers, so the lines can't all run until they're read.
@@ -233,25 +253,24 @@ def no_key_drops_an_entered_line(kind, key):
 
     # Whatever the key types is in a comment. Ctrl-Q undoes Ctrl-S, and Ctrl-V takes the first Enter.
     for line in lines[-2:]:
-        session.press(b"#" + key + b"\x11\r\r" + line + b"\r", b"")
-    exported = session.leave_with_export(b"\x04")
+        session.press(b"#" + key + CTRL_Q + b"\r\r" + line + b"\r", b"")
+    exported = session.leave_with_export(CTRL_D)
     assert exported == [line + b" under 2.000" for line in lines], (kind, key, exported[-3:])
 
 
 def a_key_drops_only_the_line_being_typed(kind, key):
-    session = Session(*kind)
+    session = Session(kind)
     session.press(b"add M31 V 1 60\r", b"left before twilight.")
     session.press(b"delete 1" + key + b"\r" + b"delete 1" + key, b"")
-    assert session.leave_with_export(b"\x04") == [ADD_M31], session.screen
+    assert session.leave_with_export(CTRL_D) == [ADD_M31], session.screen
 
 
 def suspended(kind, then):
     """Returns a session that Ctrl-Z has stopped, whose shell goes on with the commands in `then`."""
-    pipeline, term = kind
-    job = f"set -m; {EDITOR} {pipeline}; stty -g > stopped; echo suspended; {then}"
-    session = Session("", term, command=f"bash -c {shlex.quote(job)}")
+    job = f"set -m; {EDITOR} {kind.pipeline}; stty -g > stopped; echo suspended; {then}"
+    session = Session(Kind(term=kind.term), command=f"bash -c {shlex.quote(job)}")
     session.press(b"add M31 V 1 60\r", b"left before twilight.")
-    session.press(b"\x1a", b"suspended")
+    session.press(CTRL_Z, b"suspended")
     assert read_lines("stopped") == read_lines("before")
     return session
 
@@ -260,7 +279,7 @@ def control_c_is_still_a_key_after_control_z(kind, then):
     session = suspended(kind, then)
     session.press(b"show\r", b"left before twilight.")
     assert termios.tcgetattr(session.terminal)[3] & termios.ISIG == 0
-    assert session.leave_with_export(b"delete 1\x03\x04") == [ADD_M31], session.screen
+    assert session.leave_with_export(b"delete 1" + CTRL_C + CTRL_D) == [ADD_M31], session.screen
 
 
 def a_suspended_editor_can_be_stopped(kind):
@@ -271,7 +290,7 @@ def a_suspended_editor_can_be_stopped(kind):
 def typed_before_the_start(kind, keys, command=EDITOR):
     """Returns a session whose keys were all typed before the editor was run."""
     wait = "echo ready; until [ -e typed ]; do sleep 0.01; done; rm typed"
-    session = Session(*kind, command=f"{wait}; {command}", awaited=b"ready")
+    session = Session(kind, command=f"{wait}; {command}", awaited=b"ready")
     session.press(keys, b"")
     session.read_for(0.1)
     open("typed", "w").close()
@@ -281,7 +300,7 @@ def typed_before_the_start(kind, keys, command=EDITOR):
 def typed_during_the_start(kind, keys):
     """Returns a session whose keys were all typed while the editor was waiting for its catalog."""
     os.mkfifo("slow.csv")
-    session = Session(*kind, catalog="slow.csv", awaited=b"")
+    session = Session(kind, catalog="slow.csv", awaited=b"")
     with open("slow.csv", "wb") as slow, open(CATALOG, "rb") as catalog:
         session.press(keys, b"")
         session.read_for(0.1)
@@ -299,7 +318,7 @@ def typed_while_suspended(kind, keys):
 
 
 def typed_after_the_greeting(kind, keys):
-    session = Session(*kind)
+    session = Session(kind)
     session.press(keys, b"")
     return session
 
@@ -318,9 +337,9 @@ def what_follows_the_end_is_left_for_the_shell(kind, keys):
 
 
 def control_d_can_be_typed_ahead():
-    session = typed_before_the_start(PROMPT, b"add M31 V 1 60\r\x04")
+    session = typed_before_the_start(PROMPT, b"add M31 V 1 60\r" + CTRL_D)
     assert session.leave_with_export(b"") == [ADD_M31], session.screen
-    assert HEADING not in last_rows(typed_before_the_start(PROMPT, b"\x04").leave(b""))
+    assert HEADING not in last_rows(typed_before_the_start(PROMPT, CTRL_D).leave(b""))
 
 
 def tab_and_leaving_with_200_000_targets():
@@ -328,22 +347,22 @@ def tab_and_leaving_with_200_000_targets():
         catalog.write("name,ra,dec\n")
         catalog.writelines(f"HD {number},01:00,+40:00\n" for number in range(1_000_000, 1_200_000))
 
-    session = Session("", catalog="large.csv")
+    session = Session(PROMPT, catalog="large.csv")
     session.wait_for_prompt()
     session.press(b"add hd\t199999 V 1 60\r", b"left before twilight.")
-    assert b"add HD 1199999 V 1 60 under 2.000" in session.leave(b"\x04")
+    assert b"add HD 1199999 V 1 60 under 2.000" in session.leave(CTRL_D)
 
 
 tables_start_at_the_left_edge(b"quit\r")
-tables_start_at_the_left_edge(b"\x04")
-control_c_keeps_the_sequence("| tee -i log", is_logged=True)
-control_c_keeps_the_sequence("| tee log | cat", is_logged=True)
-control_c_keeps_the_sequence("| tee -i log", is_logged=True, sends_signal=True)
-control_c_keeps_the_sequence("| tee log", is_logged=False, sends_signal=True)
-control_c_keeps_the_sequence("2>&1 | tee log", is_logged=False, sends_signal=True)
-keys_wait_for_a_running_command(b"\x04", exposures=100)
-keys_wait_for_a_running_command(b"delete 1\r\x04", exposures=99)
-keys_wait_for_a_running_command(b"delete 1\x03quit\r", exposures=100)
+tables_start_at_the_left_edge(CTRL_D)
+control_c_keeps_the_sequence(TEE, is_logged=True)
+control_c_keeps_the_sequence(BARE_TEE_THEN_CAT, is_logged=True)
+control_c_keeps_the_sequence(TEE, is_logged=True, sends_signal=True)
+control_c_keeps_the_sequence(BARE_TEE, is_logged=False, sends_signal=True)
+control_c_keeps_the_sequence(BARE_TEE_WITH_ERRORS, is_logged=False, sends_signal=True)
+keys_wait_for_a_running_command(CTRL_D, exposures=100)
+keys_wait_for_a_running_command(b"delete 1\r" + CTRL_D, exposures=99)
+keys_wait_for_a_running_command(b"delete 1" + CTRL_C + b"quit\r", exposures=100)
 tab_and_leaving_with_200_000_targets()
 for kind in PROMPT, DUMB, TEE:
     a_signal_prints_both_lists(kind, signal.SIGTERM)
@@ -355,13 +374,13 @@ a_log_that_outlives_the_terminal_gets_both_lists()
 for kind in DUMB, TEE:
     control_c_keeps_the_rest_of_a_paste(kind, delay=0.05)
     control_c_keeps_the_rest_of_a_paste(kind, delay=0.3)
-    for key in b"\x03", b"\x1a", b"\x1c":
+    for key in SIGNAL_KEYS:
         a_key_drops_only_the_line_being_typed(kind, key)
     control_c_is_still_a_key_after_control_z(kind, "fg")
     control_c_is_still_a_key_after_control_z(kind, "bg; sleep 0.5; fg")
-    for key in [*range(32), 127]:
-        no_key_drops_an_entered_line(kind, bytes([key]))
-for key in b"\x03", b"\x1a", b"\x1c":
+    for key in CONTROL_KEYS:
+        no_key_drops_an_entered_line(kind, key)
+for key in SIGNAL_KEYS:
     no_key_drops_an_entered_line(PROMPT, key)
 a_suspended_editor_can_be_stopped(PROMPT)
 a_suspended_editor_can_be_stopped(DUMB)
@@ -371,13 +390,13 @@ ADD = b"add M31 V 1 60\r"
 RUNNING = [typed_during_the_start, typed_after_the_greeting]
 ANY_TIME = RUNNING + [typed_before_the_start, typed_while_suspended]
 for kind in PROMPT, DUMB, TEE:
-    keys_do_the_same_whenever_they_come(kind, ADD + b"\x04" + ADD, 1, ANY_TIME)
-    keys_do_the_same_whenever_they_come(kind, b"add M31\x04 V 1 60\r" + ADD + b"\x04", 2, ANY_TIME)
-    keys_do_the_same_whenever_they_come(kind, ADD + b"delete 1\x03\x1c" + ADD + b"\x04", 2, RUNNING)
+    keys_do_the_same_whenever_they_come(kind, ADD + CTRL_D + ADD, 1, ANY_TIME)
+    keys_do_the_same_whenever_they_come(kind, b"add M31" + CTRL_D + b" V 1 60\r" + ADD + CTRL_D, 2, ANY_TIME)
+    keys_do_the_same_whenever_they_come(kind, ADD + b"delete 1" + CTRL_C + CTRL_BACKSLASH + ADD + CTRL_D, 2, RUNNING)
 
 # Ctrl-Space is a NUL, which is also what's left of a Ctrl-D when the terminal is made raw.
-keys_do_the_same_whenever_they_come(PROMPT, b"\0" + ADD + b"\x04", 1, RUNNING + [typed_before_the_start])
-keys_do_the_same_whenever_they_come(PROMPT, b"add m31\t\tV 1 60\r\x04", 1, ANY_TIME)
+keys_do_the_same_whenever_they_come(PROMPT, CTRL_SPACE + ADD + CTRL_D, 1, RUNNING + [typed_before_the_start])
+keys_do_the_same_whenever_they_come(PROMPT, b"add m31\t\tV 1 60\r" + CTRL_D, 1, ANY_TIME)
 for kind in PROMPT, DUMB:
     what_follows_the_end_is_left_for_the_shell(kind, b"quit\r")
-    what_follows_the_end_is_left_for_the_shell(kind, b"\x04")
+    what_follows_the_end_is_left_for_the_shell(kind, CTRL_D)
