@@ -4,6 +4,7 @@
 This shows what the simulated one can't: a second program that writes to it, and real sizes.
 """
 import collections
+import itertools
 import os
 import pty
 import re
@@ -16,7 +17,8 @@ import time
 EXAMPLE = os.path.join(os.path.dirname(os.path.abspath(__file__)), "..", "example")
 CATALOG = os.path.join(EXAMPLE, "catalog.csv")
 EDITOR = '(echo $BASHPID > pid; exec "$PROGRAM" "$EXAMPLE/site.json" "$CATALOG" --date 2027-01-07)'
-ADD_M31 = b"add M31 V 1 60 under 2.000"
+ADD_M31 = b"add M31 V 1 60\r"
+M31_EXPORTED = b"add M31 V 1 60 under 2.000"
 HEADING = b"# Kitt Peak, night of 2027-01-07: dusk 19:04:32, morning twilight 06:01:10"
 BOTH_LISTS = [HEADING, b"add M31 V 4 600 under 2.000", b"want M51 V 6 600 under 2.000"]
 
@@ -25,6 +27,9 @@ Kind = collections.namedtuple("Kind", "pipeline term", defaults=["", "xterm"])
 PROMPT = Kind()
 DUMB = Kind(term="dumb")
 TEE = Kind("| tee -i log")
+EACH_TERMINAL = [PROMPT, DUMB, TEE]
+
+# Other ways to keep a log.
 BARE_TEE = Kind("| tee log")  # Without -i, SIGINT ends tee.
 BARE_TEE_WITH_ERRORS = Kind("2>&1 | tee log")
 BARE_TEE_THEN_CAT = Kind("| tee log | cat")
@@ -41,6 +46,18 @@ SIGNAL_KEYS = [CTRL_C, CTRL_Z, CTRL_BACKSLASH]
 CONTROL_KEYS = [bytes([code]) for code in [*range(32), 127]]
 ESC = b"\x1b"
 PASTE_START, PASTE_END = ESC + b"[200~", ESC + b"[201~"
+
+# Each is a test and its arguments.
+CASES = []
+
+
+def cases(**arguments):
+    """Adds cases for the test below it. A list is a choice, and every combination is tried."""
+    def add(test):
+        choices = [value if isinstance(value, list) else [value] for value in arguments.values()]
+        CASES.extend((test, dict(zip(arguments, values))) for values in itertools.product(*choices))
+        return test
+    return add
 
 
 class Session:
@@ -118,173 +135,14 @@ def last_rows(screen):
     return [re.sub(rb"\x1b\[[0-?]*[@-~]", b"", row).split(b"\r")[-1] for row in screen[:-2]]
 
 
-def tables_start_at_the_left_edge(keys):
-    session = Session(BARE_TEE)
-    for _ in range(10):
-        session.press(b"add M31 V 1 60\r", b"left before twilight.")
-    screen, log = session.leave(keys), read_lines("log")
-
-    # A line feed with no carriage return would leave the cursor in its column.
-    assert not any(b"\n" in row for row in screen), "a line doesn't start at the left edge"
-
-    # Each line of the log is a whole line of the screen, with no prompt before it.
-    rows = iter(screen)
-    for line in log:
-        assert line in rows, (line, screen)
-    assert not any(ESC in line or b"\r" in line for line in log), log
-    assert sum(b"1  19:04:32  19:05:32" in line for line in log) == 10, log
-    assert log[-10:] == [ADD_M31] * 10, log
-
-
-def control_c_keeps_the_sequence(kind, is_logged, sends_signal=False):
-    session = Session(kind)
-    session.press(b"add M31 V 1 60\r", b"left before twilight.")
-    session.press(b"delete 1", b"delete 1")
-    session.press(CTRL_C, b"^C")
-    if sends_signal:
-        os.killpg(session.pid, signal.SIGINT)
-        time.sleep(1)  # A reply that tee took just before it ended would be lost with it.
-    session.press(b"add M33 V 1 60\r", b"2  19:05:52  19:06:52  M33")
-    screen, log = session.leave(CTRL_D), read_lines("log")
-
-    exported = [ADD_M31, b"add M33 V 1 60 under 2.000"]
-    assert screen[screen.index(ADD_M31):][:2] == exported, screen
-    assert (log[-2:] == exported) == is_logged, log
-    assert sum(b"only shown here" in row for row in screen) == (0 if is_logged else 1), screen
-
-
-def keys_wait_for_a_running_command(keys, exposures):
-    session = Session(PROMPT)
-    session.wait_for_prompt()
-
-    # The replies are far more than a terminal buffers, so the paste can't end until they're read.
-    paste = PASTE_START + b"add M31 V 1 60\r" * 100 + PASTE_END + b"\r"
-    session.press(paste, b"left before twilight.")
-    screen = session.leave(keys)
-
-    # The prompt draws with bare line feeds, but follows each with an escape sequence.
-    assert not any(re.search(b"\n[^\x1b]", row) for row in screen), "a reply is misaligned"
-    assert screen.count(ADD_M31) == exposures, screen[-110:]
-
-
-def a_signal_prints_both_lists(kind, number):
-    session = Session(kind)
-    session.press(b"add M31 V 4 600\r", b"left before twilight.")
-    session.press(b"want M51 V 6 600\r", b"04:59:29")
-    session.signal(number)
-    screen = session.leave(b"", exit_code=128 + number)
-    assert last_rows(screen)[-3:] == BOTH_LISTS, screen
-    assert kind != TEE or read_lines("log")[-3:] == BOTH_LISTS
-
-
-def a_signal_stops_a_paste_between_lines(kind):
-    session = Session(kind)
-    paste = b"add Polaris V 1 1\r" * 200
-    if kind == PROMPT:
-        session.wait_for_prompt()
-        paste = PASTE_START + paste + PASTE_END + b"\r"
-    else:
-        # While the output is full, the terminal holds its echo back, even until after the export.
-        modes = termios.tcgetattr(session.terminal)
-        modes[3] &= ~termios.ECHO
-        termios.tcsetattr(session.terminal, termios.TCSANOW, modes)
-
-    # The replies are far more than a terminal buffers, so the paste can't end until they're read.
-    session.press(paste, b"left before twilight.")
-    session.signal(signal.SIGTERM)
-    rows = last_rows(session.leave(b"", exit_code=143))
-    if kind == TEE:
-        rows = read_lines("log")
-    answered = sum(b"left before twilight." in row for row in rows)
-    assert answered < 200
-    assert rows[-answered - 1:] == [HEADING] + [b"add Polaris V 1 1 under 2.000"] * answered, rows[-9:]
-
-
-def a_signal_ends_an_editor_whose_output_is_stuck():
-    session = Session(DUMB)
-    session.press(b"add M31 V 1 60\r", b"left before twilight.")
-    session.press(CTRL_S + b"show\r", b"")  # Ctrl-S stops the output.
-    time.sleep(0.5)
-    session.signal(signal.SIGTERM)
-    wait_for_file("after")
-    session.leave(CTRL_Q, exit_code=143)
-
-
-def a_log_that_outlives_the_terminal_gets_both_lists():
-    session = Session(LASTING_TEE)
-    session.press(b"add M31 V 4 600\rwant M51 V 6 600\r", b"04:59:29")
-    os.close(session.terminal)
-    os.waitpid(session.pid, 0)
-    wait_for_file("ended")
-    assert read_lines("log")[-3:] == BOTH_LISTS, read_lines("log")
-
-
-def control_backslash_keeps_both_lists(kind):
-    session = Session(kind)
-    session.press(b"add M31 V 4 600\r", b"left before twilight.")
-    session.press(CTRL_BACKSLASH, b"")
-    time.sleep(0.5)
-    session.press(b"want M51 V 6 600\r", b"04:59:29")
-    screen = session.leave(CTRL_D)
-    assert last_rows(screen)[-3:] == BOTH_LISTS, screen
-    assert b".stet:" not in session.screen, screen
-
-
-def control_c_keeps_the_rest_of_a_paste(kind, delay):
-    session = Session(kind)
-    paste = b"add Polaris V 1 60\r" * 100
-    paste += b"".join(b"want Polaris R %d 60\r" % count for count in range(1, 17))
-    session.press(paste + b"plan\radd M81 B 1 60\radd M82 B 1 60\r", b"")
-    session.read_for(delay)
-    session.press(CTRL_C, b"")
-    session.read_for(1.5)
-    exported = session.leave_with_export(CTRL_D)
-    assert len(exported) == 118, exported[-3:]
-    assert exported[-2:] == [b"add M81 B 1 60 under 2.000", b"add M82 B 1 60 under 2.000"]
-
-
-def no_key_drops_an_entered_line(kind, key):
-    """Presses the key between lines and within them, while earlier lines are waiting to run."""
-    session = Session(kind)
-    lines = [b"add Polaris V 1 %d" % length for length in range(1, 101)]
-
-    # The replies are far more than a terminal buffers, so the lines can't all run until they're read.
-    session.press(b"\r".join(lines[:-2]) + b"\r", b"left before twilight.")
-
-    # Whatever the key types is in a comment. Ctrl-Q undoes Ctrl-S, and Ctrl-V takes the first Enter.
-    for line in lines[-2:]:
-        session.press(b"#" + key + CTRL_Q + b"\r\r" + line + b"\r", b"")
-    exported = session.leave_with_export(CTRL_D)
-    assert exported == [line + b" under 2.000" for line in lines], (kind, key, exported[-3:])
-
-
-def a_key_drops_only_the_line_being_typed(kind, key):
-    session = Session(kind)
-    session.press(b"add M31 V 1 60\r", b"left before twilight.")
-    session.press(b"delete 1" + key + b"\r" + b"delete 1" + key, b"")
-    assert session.leave_with_export(CTRL_D) == [ADD_M31], session.screen
-
-
 def suspended(kind, then):
     """Returns a session that Ctrl-Z has stopped, whose shell goes on with the commands in `then`."""
     job = f"set -m; {EDITOR} {kind.pipeline}; stty -g > stopped; echo suspended; {then}"
     session = Session(Kind(term=kind.term), command=f"bash -c {shlex.quote(job)}")
-    session.press(b"add M31 V 1 60\r", b"left before twilight.")
+    session.press(ADD_M31, b"left before twilight.")
     session.press(CTRL_Z, b"suspended")
     assert read_lines("stopped") == read_lines("before")
     return session
-
-
-def control_c_is_still_a_key_after_control_z(kind, then):
-    session = suspended(kind, then)
-    session.press(b"show\r", b"left before twilight.")
-    assert termios.tcgetattr(session.terminal)[3] & termios.ISIG == 0
-    assert session.leave_with_export(b"delete 1" + CTRL_C + CTRL_D) == [ADD_M31], session.screen
-
-
-def a_suspended_editor_can_be_stopped(kind):
-    session = suspended(kind, "kill %1; while kill -0 $(cat pid) 2> /dev/null; do sleep 0.1; done")
-    assert ADD_M31 in last_rows(session.leave(b"")), session.screen
 
 
 def typed_before_the_start(kind, keys, command=EDITOR):
@@ -323,25 +181,29 @@ def typed_after_the_greeting(kind, keys):
     return session
 
 
-def keys_do_the_same_whenever_they_come(kind, keys, exposures, moments):
-    for typed in moments:
-        rows = last_rows(typed(kind, keys).leave(b""))
-        assert rows.count(ADD_M31) == exposures, (kind, keys, typed, rows)
-        assert not any(b"Refused" in row for row in rows), (kind, keys, typed, rows)
+# Typing and replies
 
 
-def what_follows_the_end_is_left_for_the_shell(kind, keys):
-    session = typed_before_the_start(kind, keys + b"ls\r", command=f"{EDITOR}; head -n 1 > left")
-    session.leave(b"")
-    assert read_lines("left") == [b"ls"]
+@cases(keys=[b"quit\r", CTRL_D])
+def tables_start_at_the_left_edge(keys):
+    session = Session(BARE_TEE)
+    for _ in range(10):
+        session.press(ADD_M31, b"left before twilight.")
+    screen, log = session.leave(keys), read_lines("log")
+
+    # A line feed with no carriage return would leave the cursor in its column.
+    assert not any(b"\n" in row for row in screen), "a line doesn't start at the left edge"
+
+    # Each line of the log is a whole line of the screen, with no prompt before it.
+    rows = iter(screen)
+    for line in log:
+        assert line in rows, (line, screen)
+    assert not any(ESC in line or b"\r" in line for line in log), log
+    assert sum(b"1  19:04:32  19:05:32" in line for line in log) == 10, log
+    assert log[-10:] == [M31_EXPORTED] * 10, log
 
 
-def control_d_can_be_typed_ahead():
-    session = typed_before_the_start(PROMPT, b"add M31 V 1 60\r" + CTRL_D)
-    assert session.leave_with_export(b"") == [ADD_M31], session.screen
-    assert HEADING not in last_rows(typed_before_the_start(PROMPT, CTRL_D).leave(b""))
-
-
+@cases()
 def tab_and_leaving_with_200_000_targets():
     with open("large.csv", "w") as catalog:
         catalog.write("name,ra,dec\n")
@@ -353,50 +215,208 @@ def tab_and_leaving_with_200_000_targets():
     assert b"add HD 1199999 V 1 60 under 2.000" in session.leave(CTRL_D)
 
 
-tables_start_at_the_left_edge(b"quit\r")
-tables_start_at_the_left_edge(CTRL_D)
-control_c_keeps_the_sequence(TEE, is_logged=True)
-control_c_keeps_the_sequence(BARE_TEE_THEN_CAT, is_logged=True)
-control_c_keeps_the_sequence(TEE, is_logged=True, sends_signal=True)
-control_c_keeps_the_sequence(BARE_TEE, is_logged=False, sends_signal=True)
-control_c_keeps_the_sequence(BARE_TEE_WITH_ERRORS, is_logged=False, sends_signal=True)
-keys_wait_for_a_running_command(CTRL_D, exposures=100)
-keys_wait_for_a_running_command(b"delete 1\r" + CTRL_D, exposures=99)
-keys_wait_for_a_running_command(b"delete 1" + CTRL_C + b"quit\r", exposures=100)
-tab_and_leaving_with_200_000_targets()
-for kind in PROMPT, DUMB, TEE:
-    a_signal_prints_both_lists(kind, signal.SIGTERM)
-    a_signal_prints_both_lists(kind, signal.SIGHUP)
-    a_signal_stops_a_paste_between_lines(kind)
-    control_backslash_keeps_both_lists(kind)
-a_signal_ends_an_editor_whose_output_is_stuck()
-a_log_that_outlives_the_terminal_gets_both_lists()
-for kind in DUMB, TEE:
-    control_c_keeps_the_rest_of_a_paste(kind, delay=0.05)
-    control_c_keeps_the_rest_of_a_paste(kind, delay=0.3)
-    for key in SIGNAL_KEYS:
-        a_key_drops_only_the_line_being_typed(kind, key)
-    control_c_is_still_a_key_after_control_z(kind, "fg")
-    control_c_is_still_a_key_after_control_z(kind, "bg; sleep 0.5; fg")
-    for key in CONTROL_KEYS:
-        no_key_drops_an_entered_line(kind, key)
-for key in SIGNAL_KEYS:
-    no_key_drops_an_entered_line(PROMPT, key)
-a_suspended_editor_can_be_stopped(PROMPT)
-a_suspended_editor_can_be_stopped(DUMB)
-control_d_can_be_typed_ahead()
+# Keys that would usually send a signal
 
-ADD = b"add M31 V 1 60\r"
+
+@cases(kind=[TEE, BARE_TEE_THEN_CAT], is_logged=True)
+@cases(kind=TEE, is_logged=True, sends_signal=True)
+@cases(kind=[BARE_TEE, BARE_TEE_WITH_ERRORS], is_logged=False, sends_signal=True)
+def control_c_keeps_the_sequence(kind, is_logged, sends_signal=False):
+    session = Session(kind)
+    session.press(ADD_M31, b"left before twilight.")
+    session.press(b"delete 1", b"delete 1")
+    session.press(CTRL_C, b"^C")
+    if sends_signal:
+        os.killpg(session.pid, signal.SIGINT)
+        time.sleep(1)  # A reply that tee took just before it ended would be lost with it.
+    session.press(b"add M33 V 1 60\r", b"2  19:05:52  19:06:52  M33")
+    screen, log = session.leave(CTRL_D), read_lines("log")
+
+    exported = [M31_EXPORTED, b"add M33 V 1 60 under 2.000"]
+    assert screen[screen.index(M31_EXPORTED):][:2] == exported, screen
+    assert (log[-2:] == exported) == is_logged, log
+    assert sum(b"only shown here" in row for row in screen) == (0 if is_logged else 1), screen
+
+
+@cases(kind=EACH_TERMINAL)
+def control_backslash_keeps_both_lists(kind):
+    session = Session(kind)
+    session.press(b"add M31 V 4 600\r", b"left before twilight.")
+    session.press(CTRL_BACKSLASH, b"")
+    time.sleep(0.5)
+    session.press(b"want M51 V 6 600\r", b"04:59:29")
+    screen = session.leave(CTRL_D)
+    assert last_rows(screen)[-3:] == BOTH_LISTS, screen
+    assert b".stet:" not in session.screen, screen
+
+
+@cases(kind=[DUMB, TEE], delay=[0.05, 0.3])
+def control_c_keeps_the_rest_of_a_paste(kind, delay):
+    session = Session(kind)
+    paste = b"add Polaris V 1 60\r" * 100
+    paste += b"".join(b"want Polaris R %d 60\r" % count for count in range(1, 17))
+    session.press(paste + b"plan\radd M81 B 1 60\radd M82 B 1 60\r", b"")
+    session.read_for(delay)
+    session.press(CTRL_C, b"")
+    session.read_for(1.5)
+    exported = session.leave_with_export(CTRL_D)
+    assert len(exported) == 118, exported[-3:]
+    assert exported[-2:] == [b"add M81 B 1 60 under 2.000", b"add M82 B 1 60 under 2.000"]
+
+
+@cases(kind=[DUMB, TEE], key=CONTROL_KEYS)
+@cases(kind=PROMPT, key=SIGNAL_KEYS)
+def no_key_drops_an_entered_line(kind, key):
+    """Presses the key between lines and within them, while earlier lines are waiting to run."""
+    session = Session(kind)
+    lines = [b"add Polaris V 1 %d" % length for length in range(1, 101)]
+
+    # The replies are far more than a terminal buffers, so the lines can't all run until they're read.
+    session.press(b"\r".join(lines[:-2]) + b"\r", b"left before twilight.")
+
+    # Whatever the key types is in a comment. Ctrl-Q undoes Ctrl-S, and Ctrl-V takes the first Enter.
+    for line in lines[-2:]:
+        session.press(b"#" + key + CTRL_Q + b"\r\r" + line + b"\r", b"")
+    exported = session.leave_with_export(CTRL_D)
+    assert exported == [line + b" under 2.000" for line in lines], (kind, key, exported[-3:])
+
+
+@cases(kind=[DUMB, TEE], key=SIGNAL_KEYS)
+def a_key_drops_only_the_line_being_typed(kind, key):
+    session = Session(kind)
+    session.press(ADD_M31, b"left before twilight.")
+    session.press(b"delete 1" + key + b"\r" + b"delete 1" + key, b"")
+    assert session.leave_with_export(CTRL_D) == [M31_EXPORTED], session.screen
+
+
+@cases(kind=[DUMB, TEE], then=["fg", "bg; sleep 0.5; fg"])
+def control_c_is_still_a_key_after_control_z(kind, then):
+    session = suspended(kind, then)
+    session.press(b"show\r", b"left before twilight.")
+    assert termios.tcgetattr(session.terminal)[3] & termios.ISIG == 0
+    assert session.leave_with_export(b"delete 1" + CTRL_C + CTRL_D) == [M31_EXPORTED], session.screen
+
+
+# Keys that are typed ahead
+
+
+@cases(keys=CTRL_D, exposures=100)
+@cases(keys=b"delete 1\r" + CTRL_D, exposures=99)
+@cases(keys=b"delete 1" + CTRL_C + b"quit\r", exposures=100)
+def keys_wait_for_a_running_command(keys, exposures):
+    session = Session(PROMPT)
+    session.wait_for_prompt()
+
+    # The replies are far more than a terminal buffers, so the paste can't end until they're read.
+    paste = PASTE_START + ADD_M31 * 100 + PASTE_END + b"\r"
+    session.press(paste, b"left before twilight.")
+    screen = session.leave(keys)
+
+    # The prompt draws with bare line feeds, but follows each with an escape sequence.
+    assert not any(re.search(b"\n[^\x1b]", row) for row in screen), "a reply is misaligned"
+    assert screen.count(M31_EXPORTED) == exposures, screen[-110:]
+
+
+@cases()
+def control_d_can_be_typed_ahead():
+    session = typed_before_the_start(PROMPT, ADD_M31 + CTRL_D)
+    assert session.leave_with_export(b"") == [M31_EXPORTED], session.screen
+    assert HEADING not in last_rows(typed_before_the_start(PROMPT, CTRL_D).leave(b""))
+
+
 RUNNING = [typed_during_the_start, typed_after_the_greeting]
 ANY_TIME = RUNNING + [typed_before_the_start, typed_while_suspended]
-for kind in PROMPT, DUMB, TEE:
-    keys_do_the_same_whenever_they_come(kind, ADD + CTRL_D + ADD, 1, ANY_TIME)
-    keys_do_the_same_whenever_they_come(kind, b"add M31" + CTRL_D + b" V 1 60\r" + ADD + CTRL_D, 2, ANY_TIME)
-    keys_do_the_same_whenever_they_come(kind, ADD + b"delete 1" + CTRL_C + CTRL_BACKSLASH + ADD + CTRL_D, 2, RUNNING)
 
+
+@cases(kind=EACH_TERMINAL, typed=ANY_TIME, keys=ADD_M31 + CTRL_D + ADD_M31, exposures=1)
+@cases(kind=EACH_TERMINAL, typed=ANY_TIME,
+       keys=b"add M31" + CTRL_D + b" V 1 60\r" + ADD_M31 + CTRL_D, exposures=2)
+@cases(kind=EACH_TERMINAL, typed=RUNNING,
+       keys=ADD_M31 + b"delete 1" + CTRL_C + CTRL_BACKSLASH + ADD_M31 + CTRL_D, exposures=2)
+@cases(kind=PROMPT, typed=ANY_TIME, keys=b"add m31\t\tV 1 60\r" + CTRL_D, exposures=1)
 # Ctrl-Space is a NUL, which is also what's left of a Ctrl-D when the terminal is made raw.
-keys_do_the_same_whenever_they_come(PROMPT, CTRL_SPACE + ADD + CTRL_D, 1, RUNNING + [typed_before_the_start])
-keys_do_the_same_whenever_they_come(PROMPT, b"add m31\t\tV 1 60\r" + CTRL_D, 1, ANY_TIME)
-for kind in PROMPT, DUMB:
-    what_follows_the_end_is_left_for_the_shell(kind, b"quit\r")
-    what_follows_the_end_is_left_for_the_shell(kind, CTRL_D)
+@cases(kind=PROMPT, typed=RUNNING + [typed_before_the_start],
+       keys=CTRL_SPACE + ADD_M31 + CTRL_D, exposures=1)
+def keys_do_the_same_whenever_they_come(kind, typed, keys, exposures):
+    rows = last_rows(typed(kind, keys).leave(b""))
+    assert rows.count(M31_EXPORTED) == exposures, rows
+    assert not any(b"Refused" in row for row in rows), rows
+
+
+@cases(kind=[PROMPT, DUMB], keys=[b"quit\r", CTRL_D])
+def what_follows_the_end_is_left_for_the_shell(kind, keys):
+    session = typed_before_the_start(kind, keys + b"ls\r", command=f"{EDITOR}; head -n 1 > left")
+    session.leave(b"")
+    assert read_lines("left") == [b"ls"]
+
+
+# SIGTERM and SIGHUP
+
+
+@cases(kind=EACH_TERMINAL, number=[signal.SIGTERM, signal.SIGHUP])
+def a_signal_prints_both_lists(kind, number):
+    session = Session(kind)
+    session.press(b"add M31 V 4 600\r", b"left before twilight.")
+    session.press(b"want M51 V 6 600\r", b"04:59:29")
+    session.signal(number)
+    screen = session.leave(b"", exit_code=128 + number)
+    assert last_rows(screen)[-3:] == BOTH_LISTS, screen
+    assert kind != TEE or read_lines("log")[-3:] == BOTH_LISTS
+
+
+@cases(kind=EACH_TERMINAL)
+def a_signal_stops_a_paste_between_lines(kind):
+    session = Session(kind)
+    paste = b"add Polaris V 1 1\r" * 200
+    if kind == PROMPT:
+        session.wait_for_prompt()
+        paste = PASTE_START + paste + PASTE_END + b"\r"
+    else:
+        # While the output is full, the terminal holds its echo back, even until after the export.
+        modes = termios.tcgetattr(session.terminal)
+        modes[3] &= ~termios.ECHO
+        termios.tcsetattr(session.terminal, termios.TCSANOW, modes)
+
+    # The replies are far more than a terminal buffers, so the paste can't end until they're read.
+    session.press(paste, b"left before twilight.")
+    session.signal(signal.SIGTERM)
+    rows = last_rows(session.leave(b"", exit_code=143))
+    if kind == TEE:
+        rows = read_lines("log")
+    answered = sum(b"left before twilight." in row for row in rows)
+    assert answered < 200
+    assert rows[-answered - 1:] == [HEADING] + [b"add Polaris V 1 1 under 2.000"] * answered, rows[-9:]
+
+
+@cases()
+def a_signal_ends_an_editor_whose_output_is_stuck():
+    session = Session(DUMB)
+    session.press(ADD_M31, b"left before twilight.")
+    session.press(CTRL_S + b"show\r", b"")  # Ctrl-S stops the output.
+    time.sleep(0.5)
+    session.signal(signal.SIGTERM)
+    wait_for_file("after")
+    session.leave(CTRL_Q, exit_code=143)
+
+
+@cases()
+def a_log_that_outlives_the_terminal_gets_both_lists():
+    session = Session(LASTING_TEE)
+    session.press(b"add M31 V 4 600\rwant M51 V 6 600\r", b"04:59:29")
+    os.close(session.terminal)
+    os.waitpid(session.pid, 0)
+    wait_for_file("ended")
+    assert read_lines("log")[-3:] == BOTH_LISTS, read_lines("log")
+
+
+@cases(kind=[PROMPT, DUMB])
+def a_suspended_editor_can_be_stopped(kind):
+    session = suspended(kind, "kill %1; while kill -0 $(cat pid) 2> /dev/null; do sleep 0.1; done")
+    assert M31_EXPORTED in last_rows(session.leave(b"")), session.screen
+
+
+for test, arguments in CASES:
+    try:
+        test(**arguments)
+    except Exception as failure:
+        raise AssertionError(f"{test.__name__} failed with {arguments}") from failure
