@@ -69,6 +69,46 @@ test "readout leaves the site's file alone, so a new editor starts with its gap"
   })
 }
 
+test "piped commands may have a byte-order mark and carriage returns" with scenarios {
+  at_kitt_peak(() => {
+    result = run_command(january, input: "\u{feff}add M31 V 1 60\r\nadd M33 V 1 60\r\nexport\r\n")
+    expect result.exit_code == 0
+    expect result.stdout.ends_with(
+      "\n# {heading}add M31 V 1 60 under 2.000\nadd M33 V 1 60 under 2.000\n"
+    )
+  })
+}
+
+test "export gives a new gap even if both lists are empty" with scenarios {
+  at_kitt_peak(() => {
+    result = run_command(january, input: "readout 5\nexport\n")
+    expect result.exit_code == 0 and result.stdout.ends_with("\n# {heading}readout 5\n")
+  })
+}
+
+test "a move may stay put, but a command has no capitals or comment after it" with scenarios {
+  at_kitt_peak(() => {
+    input = "add M31 V 4 600\nmove 1 1\nADD M33 V 1 60\nadd M33 V 1 60 # note\nexport\n"
+    listing = """
+      #  Start     End       Target  Filter  Count  Length  Airmass  Limit
+      1  19:04:32  19:45:32  M31     V           4    600s    1.085  2.000
+      10h 15m 38s left before twilight.
+      """
+    expect run_command(january, input: input) == CommandResult {
+      exit_code: 1,
+      stdout: heading + """
+        The sequence is empty.
+        {listing}
+        {listing}
+        Refused: there's no command 'ADD'. Type help for a list.
+        Refused: '#' isn't a count from 1 to 86400.
+        # {heading}add M31 V 4 600 under 2.000
+
+        """,
+    }
+  })
+}
+
 test "quit doesn't hide an earlier refusal from a script" with scenarios {
   at_kitt_peak(() => {
     expect run_command(january, input: "delete 1\nquit\n").exit_code == 1

@@ -2,7 +2,7 @@
 import server/scenarios
 import ./fixtures { catalog_of, series }
 import ./main { at_kitt_peak }
-import ./terminals { control_c, control_d, press, screen, shift_tab, start_at, up_arrow }
+import ./terminals { backspace, control_c, control_d, press, screen, shift_tab, start_at, up_arrow }
 
 fn write_catalog(names: [Text]) { scenarios.write_file("catalog.csv", catalog_of(names)) }
 
@@ -139,6 +139,27 @@ test "a name can be finished after two Tabs, however fast they come" with scenar
     }
 
     press(editor, "", "NGC 253  V           1     60s    1.933")
+  })
+}
+
+test "Enter and Backspace act on the line as it was typed, and not on Tab's list" with scenarios {
+  at_kitt_peak(() => {
+    editor = start_at(:prompt)
+    press(editor, "", ">")
+    press(editor, "find m8\t", "M82")
+    expect screen(editor).lines()[4..].join("\n").words().list() == ["M81", "M82"]
+    press(
+      editor,
+      "\r",
+      """
+        > find m8
+        Target  Under airmass 2.000
+        M81     21:18:42 to 06:01:09
+        M82     21:17:37 to 06:01:09
+        """,
+    )
+
+    press(editor, "add m8\t{backspace}31 V 1 60\r", "1  19:04:32  19:05:32  M31")
   })
 }
 

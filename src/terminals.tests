@@ -7,6 +7,8 @@ pub const up_arrow = "\u{1b}[A"
 pub const shift_tab = "\u{1b}[Z"
 pub const control_c = "\u{3}"
 pub const control_d = "\u{4}"
+pub const control_r = "\u{12}"
+pub const backspace = "\u{7f}"
 
 // The kinds of terminal. Only the first has the prompt, and the last stands for `| tee -i log`.
 pub type Setup = prompt | dumb | piped_output

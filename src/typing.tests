@@ -1,7 +1,7 @@
 // Typing commands at each kind of terminal.
 import server/scenarios
 import ./main { at_kitt_peak, heading }
-import ./terminals { Setup, control_c, control_d, press, screen, start_at, up_arrow }
+import ./terminals { Setup, control_c, control_d, control_r, press, screen, start_at, up_arrow }
 
 test "at a terminal, Tab completes a target and Up recalls a command" with scenarios {
   at_kitt_peak(() => {
@@ -20,6 +20,19 @@ test "at a terminal, Tab completes a target and Up recalls a command" with scena
     press(editor, "add M1 V 1 60\r", "4  19:08:32  19:09:32  M1")
     editor.type_text(control_d)
     expect editor.wait_for_exit(1s) == 0
+  })
+}
+
+test "Ctrl-R finds an earlier command, and Enter runs it again" with scenarios {
+  at_kitt_peak(() => {
+    editor = start_at(:prompt)
+    press(editor, "add M31 V 1 60\r", "1  19:04:32  19:05:32  M31")
+    press(editor, "add M33 V 1 60\r", "2  19:05:52  19:06:52  M33")
+    press(
+      editor,
+      "{control_r}M31\r",
+      "3  19:07:12  19:08:12  M31     V           1     60s    1.042",
+    )
   })
 }
 

@@ -19,6 +19,7 @@ CATALOG = os.path.join(EXAMPLE, "catalog.csv")
 EDITOR = '(echo $BASHPID > pid; exec "$PROGRAM" "$EXAMPLE/site.json" "$CATALOG" --date 2027-01-07)'
 ADD_M31 = b"add M31 V 1 60\r"
 M31_EXPORTED = b"add M31 V 1 60 under 2.000"
+M33_EXPORTED = b"add M33 V 1 60 under 2.000"
 HEADING = b"# Kitt Peak, night of 2027-01-07: dusk 19:04:32, morning twilight 06:01:10"
 BOTH_LISTS = [HEADING, b"add M31 V 4 600 under 2.000", b"want M51 V 6 600 under 2.000"]
 
@@ -40,10 +41,12 @@ CTRL_C = b"\x03"
 CTRL_D = b"\x04"
 CTRL_Q = b"\x11"
 CTRL_S = b"\x13"
+CTRL_U = b"\x15"
 CTRL_Z = b"\x1a"
 CTRL_BACKSLASH = b"\x1c"
 SIGNAL_KEYS = [CTRL_C, CTRL_Z, CTRL_BACKSLASH]
 CONTROL_KEYS = [bytes([code]) for code in [*range(32), 127]]
+BACKSPACE = b"\x7f"
 ESC = b"\x1b"
 PASTE_START, PASTE_END = ESC + b"[200~", ESC + b"[201~"
 
@@ -97,6 +100,10 @@ class Session:
         if b">" not in self.screen:
             self.press(b"", b">")
 
+    def has_taken_the_keys(self):
+        """Whether the keys that would send signals have been turned off."""
+        return termios.tcgetattr(self.terminal)[3] & termios.ISIG == 0
+
     def signal(self, number):
         """Sends the signal to the editor alone."""
         os.kill(int(read_lines("pid")[0]), number)
@@ -123,11 +130,15 @@ def read_lines(name):
         return file.read().split(b"\n")[:-1]
 
 
-def wait_for_file(name):
+def wait_until(is_done):
     deadline = time.monotonic() + 30
-    while not os.path.exists(name):
-        assert time.monotonic() < deadline, name
+    while not is_done():
+        assert time.monotonic() < deadline, "it took too long"
         time.sleep(0.05)
+
+
+def wait_for_file(name):
+    wait_until(lambda: os.path.exists(name))
 
 
 def last_rows(screen):
@@ -181,7 +192,54 @@ def typed_after_the_greeting(kind, keys):
     return session
 
 
+# Starting
+
+
+@cases(kind=EACH_TERMINAL)
+def a_bad_catalog_leaves_the_terminal_as_it_was(kind):
+    with open("bad.csv", "w") as catalog:
+        catalog.write("name,ra,dec\nM1,5.5,22:00\n")
+
+    session = Session(kind, catalog="bad.csv", awaited=b"")
+    session.leave(b"", exit_code=2)
+    assert b"line 2: ra must be hours, minutes and seconds" in session.screen, session.screen
+
+
+@cases(kind=EACH_TERMINAL)
+def sigterm_ends_an_editor_that_is_waiting_for_its_catalog(kind):
+    os.mkfifo("silent.csv")
+    session = Session(kind, catalog="silent.csv", awaited=b"")
+    wait_until(session.has_taken_the_keys)
+    session.read_for(0.5)  # By then it has read the site, and is waiting for the catalog.
+    session.signal(signal.SIGTERM)
+    session.leave(b"", exit_code=2)  # As for any start that fails.
+    assert HEADING not in session.screen, session.screen
+    os.remove("silent.csv")
+
+
 # Typing and replies
+
+
+@cases(kind=EACH_TERMINAL)
+def a_byte_order_mark_is_skipped(kind):
+    keys = "\ufeff".encode() + ADD_M31 + CTRL_D
+    assert Session(kind).leave_with_export(keys) == [M31_EXPORTED]
+
+
+@cases(kind=EACH_TERMINAL)
+def backspace_and_control_u_edit_the_line(kind):
+    session = Session(kind)
+    session.press(b"add M33" + BACKSPACE + b"1 V 1 60\r", b"left before twilight.")
+    keys = b"delete 1" + CTRL_U + b"add M33 V 1 60\r" + CTRL_D
+    assert session.leave_with_export(keys) == [M31_EXPORTED, M33_EXPORTED]
+
+
+@cases(kind=EACH_TERMINAL)
+def a_new_gap_alone_is_not_exported_on_leaving(kind):
+    session = Session(kind)
+    session.leave(b"readout 5\r" + CTRL_D)
+    assert session.screen.count(b"The sequence is empty.") == 2, session.screen
+    assert HEADING not in session.screen, session.screen
 
 
 @cases(keys=[b"quit\r", CTRL_D])
@@ -232,7 +290,7 @@ def control_c_keeps_the_sequence(kind, is_logged, sends_signal=False):
     session.press(b"add M33 V 1 60\r", b"2  19:05:52  19:06:52  M33")
     screen, log = session.leave(CTRL_D), read_lines("log")
 
-    exported = [M31_EXPORTED, b"add M33 V 1 60 under 2.000"]
+    exported = [M31_EXPORTED, M33_EXPORTED]
     assert screen[screen.index(M31_EXPORTED):][:2] == exported, screen
     assert (log[-2:] == exported) == is_logged, log
     assert sum(b"only shown here" in row for row in screen) == (0 if is_logged else 1), screen
@@ -293,7 +351,7 @@ def a_key_drops_only_the_line_being_typed(kind, key):
 def control_c_is_still_a_key_after_control_z(kind, then):
     session = suspended(kind, then)
     session.press(b"show\r", b"left before twilight.")
-    assert termios.tcgetattr(session.terminal)[3] & termios.ISIG == 0
+    assert session.has_taken_the_keys()
     assert session.leave_with_export(b"delete 1" + CTRL_C + CTRL_D) == [M31_EXPORTED], session.screen
 
 
@@ -348,6 +406,19 @@ def what_follows_the_end_is_left_for_the_shell(kind, keys):
     session = typed_before_the_start(kind, keys + b"ls\r", command=f"{EDITOR}; head -n 1 > left")
     session.leave(b"")
     assert read_lines("left") == [b"ls"]
+
+
+@cases(line=b" quit ", left=b"first")
+@cases(line=[b"quit now\rquit", b"QUIT\rquit", b"# quit\rquit"], left=b"first")
+@cases(line="quit\u00a0".encode(), left=b"second")
+def the_prompt_reads_ahead_as_far_as_a_plain_quit(line, left):
+    """The line `first` is typed before the editor is run, and `second` once it has ended."""
+    command = f"{EDITOR}; echo ended; head -n 1 > left"
+    session = typed_before_the_start(PROMPT, line + b"\rfirst\r", command=command)
+    session.press(b"", b"ended")
+    session.leave(b"second\r")
+    assert read_lines("left") == [left], session.screen
+    assert b"no command 'first'" not in session.screen, session.screen
 
 
 # SIGTERM and SIGHUP
