@@ -173,7 +173,7 @@ fn Editor.readout(edit self, gap: Gap) -> Text {
 }
 
 // Typed into a new editor, these lines make both lists again, with the same gap.
-fn Editor.export(self) -> Text {
+pub fn Editor.export(self) -> Text {
   heading = "# {@report.heading(@site.name)}"
   readout = "readout {@sequence.gap}"
   adds = @sequence.exposures().map(exposure => command.line_for(:add, exposure))
