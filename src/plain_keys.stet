@@ -94,16 +94,16 @@ pub fn Keyboard.read_line(edit self) -> Text? {
         @hold()
         return decoded(line)
       }
-      line_keys.control_c | line_keys.control_z => {
+      plain_keys.control_c | plain_keys.control_z => {
         line.clear()
         start_new_row()
         if key == control_z { @suspend() }
       }
-      line_keys.control_backslash if @was_sent_by_control_d() => {
+      plain_keys.control_backslash if @was_sent_by_control_d() => {
         start_new_row()
         return none
       }
-      line_keys.control_backslash => line.clear()
+      plain_keys.control_backslash => line.clear()
       else => line.push(key)
     }
   }
