@@ -1,4 +1,4 @@
-// Reads lines at a terminal that can't have the prompt, and so does its own echoing and editing.
+// Reads the lines of a plain session. The terminal stays in line mode, so it echoes and edits them.
 //
 // When a key sends a signal, the terminal throws away every line that hasn't been read. So here no
 // key does. Ctrl-C, Ctrl-\ and Ctrl-Z come as bytes, in their places among the lines.
@@ -17,13 +17,15 @@ unique type Held { device: Device, found: TerminalModes } cleanup device.set_mod
 // `job` is the editor's process group.
 type Device { id: net.ConnId, job: Int? }
 
-pub unique type Keyboard { input: io.Reader, device: Device?, held: Held? = none }
+// Hands over whole lines, and keeps the terminal's signal keys off meanwhile. Unlike the prompt's
+// KeyQueue, it never adds or changes a key.
+pub unique type LineReader { input: io.Reader, device: Device?, held: Held? = none }
 
 // In the background, this waits to be brought to the foreground.
-pub fn Keyboard.new() -> Keyboard {
-  var keyboard = Keyboard { input: io.stdin(), device: open_device() }
-  keyboard.hold()
-  keyboard
+pub fn LineReader.new() -> LineReader {
+  var reader = LineReader { input: io.stdin(), device: open_device() }
+  reader.hold()
+  reader
 }
 
 fn open_device() -> Device? {
@@ -49,12 +51,13 @@ fn Device.set_modes(self, modes: TerminalModes) {
   if @is_ours() { _ = Exec.set_modes(@id, modes) }
 }
 
-fn Keyboard.hold(edit self) {
+fn LineReader.hold(edit self) {
   device = @device else return
   found = device.modes() else return
   if not found.has(:isig) { return }
 
-  // A terminal has room for two more keys that end a line, and so are passed on at once.
+  // A terminal has room for only two more keys that end a line, and so are passed on at once. That
+  // leaves Ctrl-\ as an ordinary key, which comes with the rest of its line.
   var modes = copy found
   modes.set([:isig], false)
   modes.set_character(:eol, control_c)
@@ -63,9 +66,9 @@ fn Keyboard.hold(edit self) {
   device.set_modes(modes)
 }
 
-pub fn Keyboard.release(edit self) { @held = none }
+pub fn LineReader.release(edit self) { @held = none }
 
-fn Keyboard.suspend(edit self) {
+fn LineReader.suspend(edit self) {
   @release()
   _ = Terminal.set_input_mode(:stopped)
   @hold()
@@ -76,14 +79,18 @@ pub fn start_new_row() {
   terminal.take_over_output(() => Console.print("")) catch _ {}
 }
 
-// Whether Ctrl-D came after the last key that was read, given that this key doesn't end a line.
-// Nothing else makes a terminal in line mode pass on part of one.
-fn Keyboard.was_sent_by_control_d(self) -> Bool {
+// Whether Ctrl-D came straight after the Ctrl-\ that was just read. Nothing else makes a terminal
+// in line mode pass on part of a line.
+//
+// Ctrl-\ drops the line, so a Ctrl-D after it should end the input, as on any empty line. But the
+// terminal still has that line, so it just passes it on. Ctrl-C and Ctrl-Z don't need this, since
+// they end the line for the terminal too (see `hold`).
+fn LineReader.was_sent_by_control_d(self) -> Bool {
   @input.buffered().is_empty() and @device?.modes() is some(modes) and modes.has(:icanon)
 }
 
 // Returns none at the end of the input. Each of the three keys drops the line that was being typed.
-pub fn Keyboard.read_line(edit self) -> Text? {
+pub fn LineReader.read_line(edit self) -> Text? {
   var line = List<u8>()
   while @input.fill(1) > 0 {
     key = @input.buffered()[0]

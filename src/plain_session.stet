@@ -4,7 +4,7 @@ import io
 import tasks
 import terminal
 import ./editor { Editor }
-import ./plain_keys { Keyboard }
+import ./plain_keys { LineReader }
 import ./session
 import ./signals
 import ./startup { Options }
@@ -30,22 +30,22 @@ fn Output.print(edit self, reply: Str) {
 }
 
 // Returns when the observer leaves, or a signal stops the editor.
-fn answer_lines(edit editor: Editor, edit keyboard: Keyboard, edit output: Output) {
-  while tasks.yield_now() and keyboard.read_line() is some(line) {
+fn answer_lines(edit editor: Editor, edit reader: LineReader, edit output: Output) {
+  while tasks.yield_now() and reader.read_line() is some(line) {
     if session.answer(edit editor, line, reply => output.print(reply)) is :quit { return }
   }
 }
 
-fn edit_night(options: Options, edit keyboard: Keyboard) {
+fn edit_night(options: Options, edit reader: LineReader) {
   var editor = startup.open_editor(options)
   Console.print(session.greeting(editor))
 
   // Even if the terminal has hung up, the export may reach a log.
   var output = Output {}, failure: io.Error? = none
-  answer_lines(edit editor, edit keyboard, edit output) catch e { failure = e }
+  answer_lines(edit editor, edit reader, edit output) catch e { failure = e }
   if tasks.is_canceled() {
     // This comes first, since the signal ends the editor in the middle of a print that's stuck.
-    keyboard.release()
+    reader.release()
     plain_keys.start_new_row()
   }
 
@@ -55,6 +55,6 @@ fn edit_night(options: Options, edit keyboard: Keyboard) {
 
 // The keys are taken before the files are read, since that can take seconds.
 pub fn run(options: Options) {
-  var keyboard = Keyboard()
-  signals.until_stopped(() => edit_night(options, edit keyboard))
+  var reader = LineReader()
+  signals.until_stopped(() => edit_night(options, edit reader))
 }

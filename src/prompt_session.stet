@@ -5,7 +5,7 @@ import terminal
 import extra/prompt
 import ./completion
 import ./editor { Editor }
-import ./prompt_keys { Keys }
+import ./prompt_keys { SessionKeys }
 import ./session
 import ./signals
 import ./startup { Options }
@@ -18,7 +18,7 @@ fn answer_lines(edit editor: Editor) {
   var input = prompt.Input.new("> ", [])
   loop {
     typed = input.read(complete: before => {
-      Keys.note_tab()
+      SessionKeys.note_tab()
       completion.complete(editor.catalog, editor.site.filters, before)
     }) catch screen_io.Interrupted(_) {
       return
@@ -46,7 +46,7 @@ fn edit_night(options: Options) {
 }
 
 pub fn run(options: Options) {
-  with Keys = prompt_keys.typed_ahead() {
+  with SessionKeys = prompt_keys.typed_ahead() {
     terminal.prompt(screen => with ScreenIo = screen {
       // This has to be the inner one, or `terminal.prompt` would get the signals first.
       signals.until_stopped(() => edit_night(options))
