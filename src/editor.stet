@@ -44,17 +44,21 @@ pub fn Editor.new(take site: Site, take catalog: Catalog, take sequence: Sequenc
   Editor { site, catalog, sequence, waiting: [], report }
 }
 
-pub fn Editor.overview(self) -> Text { "{@report.heading(@site.name)}\n{@lists()}" }
+pub fn Editor.heading_and_lists(self) -> Text {
+  "{@report.heading(@site.name)}\n{@sequence_and_anything_waiting()}"
+}
 
 pub fn Editor.is_empty(self) -> Bool { @sequence.slots.is_empty() and @waiting.is_empty() }
 
 fn Editor.waiting_list(self) -> Text { @report.waiting_list(@waiting, @sequence.gap) }
 
-fn Editor.both_lists(self) -> Text { "{@report.listing(@sequence)}\n{@waiting_list()}" }
+// This has a line for the waiting list even if it's empty.
+fn Editor.sequence_and_waiting_list(self) -> Text {
+  "{@report.listing(@sequence)}\n{@waiting_list()}"
+}
 
-// The sequence, and the waiting list if anything is waiting.
-fn Editor.lists(self) -> Text {
-  if @waiting.is_empty() { @report.listing(@sequence) } else { @both_lists() }
+fn Editor.sequence_and_anything_waiting(self) -> Text {
+  if @waiting.is_empty() { @report.listing(@sequence) } else { @sequence_and_waiting_list() }
 }
 
 fn Editor.help(self) -> Text {
@@ -112,6 +116,13 @@ fn Editor.find(self, typed: Str) -> Text {
   if found.size > max_found { "{listing}\nThere are more. Type more of the name." } else { listing }
 }
 
+// This goes by the gap that's in force, and not by what else is planned.
+fn Editor.has_no_time_to_start(self, exposure: Exposure) -> Bool {
+  claim result != exposure.can_start(@sequence.night, @sequence.gap)
+
+  exposure.start_times(@sequence.night, @sequence.gap).is_empty()
+}
+
 // The waiting list that `want` leaves, or none if it's refused.
 spec fn Editor.with_wanted(self, request: Request) -> [Exposure]? {
   exposure = try @requested(request)
@@ -133,7 +144,7 @@ fn Editor.want(edit self, request: Request) -> Text {
     fail Refused { reason: "the waiting list is full, with {max_waiting} exposures." }
   }
 
-  if exposure.start_times(@sequence.night, @sequence.gap).is_empty() {
+  if @has_no_time_to_start(exposure) {
     fail Refused {
       reason: "there's no time tonight at which {exposure.target.name} could start, "
         + "stay under {exposure.limit} and end before twilight.",
@@ -160,7 +171,7 @@ fn Editor.plan(edit self) -> Text {
   made = plan.make(@sequence, @waiting) catch refusal { fail Refused { reason: refusal.message() } }
   @sequence = made.sequence
   @waiting = made.waiting
-  @both_lists()
+  @sequence_and_waiting_list()
 }
 
 // Even a shorter gap can be refused, since it pulls exposures to before their targets rise.
@@ -169,30 +180,27 @@ fn Editor.readout(edit self, gap: Gap) -> Text {
     fail Refused { reason: @report.refusal(refusal) }
   }
 
-  @lists()
+  @sequence_and_anything_waiting()
 }
 
 // Typed into a new editor, these lines make both lists again, with the same gap.
 pub fn Editor.export(self) -> Text {
-  heading = "# {@report.heading(@site.name)}"
-  readout = "readout {@sequence.gap}"
+  set_gap = "readout {@sequence.gap}"
   adds = @sequence.exposures().map(exposure => command.line_for(:add, exposure))
   wants = @waiting.map(exposure => command.line_for(:want, exposure))
 
-  // `want` would refuse such an exposure with this gap, but never with none. The sequence comes
-  // last, since it may not be valid with none.
-  if @waiting.any(exposure => exposure.start_times(@sequence.night, @sequence.gap).is_empty()) {
+  lines = if @waiting.any(exposure => @has_no_time_to_start(exposure)) {
+    // `want` would refuse such an exposure with this gap, but never with none. The sequence comes
+    // last, since it may not be valid with none.
     why = "# The waiting list comes first, since some of it needs a shorter readout."
-    return ([heading, why, "readout 0"] + wants + [readout] + adds).join("\n")
-  }
-
-  opening: List<Text> = if @sequence.gap == @site.readout_seconds {
-    [heading]
+    [why, "readout 0"] + wants + [set_gap] + adds
+  } else if @sequence.gap != @site.readout_seconds {
+    [set_gap] + adds + wants
   } else {
-    [heading, readout]
+    adds + wants
   }
 
-  (opening + adds + wants).join("\n")
+  (["# {@report.heading(@site.name)}"] + lines).join("\n")
 }
 
 spec fn only_reads(wanted: Command) -> Bool { wanted is :show | :export | :find(_) | :help | :quit }
@@ -258,8 +266,8 @@ pub fn Editor.run(edit self, line: Str) -> Reply {
     if succeeds and not only_reads(wanted) {
       match wanted {
         :want(_) | :unwant(_) => result == :text(@waiting_list())
-        :plan => result == :text(@both_lists())
-        :readout(_) => result == :text(@lists())
+        :plan => result == :text(@sequence_and_waiting_list())
+        :readout(_) => result == :text(@sequence_and_anything_waiting())
         else => result == :text(@report.listing(@sequence))
       }
     }
@@ -276,7 +284,7 @@ pub fn Editor.run(edit self, line: Str) -> Reply {
     :unwant(at) => return :text(@unwant(at))
     :plan => return :text(@plan())
     :readout(gap) => return :text(@readout(gap))
-    :show => return :text(@overview())
+    :show => return :text(@heading_and_lists())
     :export => return :text(@export())
     :find(typed) => return :text(@find(typed))
     :help => return :text(@help())

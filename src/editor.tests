@@ -32,7 +32,7 @@ test "exposures are added, inserted, moved and deleted" {
 
 test "each kind of refusal is explained, and changes nothing" {
   var editor = editor_after(["add NGC 7331 V 1 1h"])
-  before = editor.overview()
+  before = editor.heading_and_lists()
   for (line, reason) in [
     ("add orion V 1 60", "the catalog has no 'orion'. Did you mean Orion Nebula?"),
     ("add M8 V 1 60", "the catalog has no 'M8'. Did you mean M81 or M82?"),
@@ -47,7 +47,7 @@ test "each kind of refusal is explained, and changes nothing" {
     ("insert 1 M31 V 1 1h", "NGC 7331, as number 2, would be at airmass 2.000"),
   ] {
     expect editor.reply(line).starts_with(reason)
-    expect editor.overview() == before
+    expect editor.heading_and_lists() == before
   }
 }
 
@@ -262,9 +262,9 @@ test "plan places a higher exposure even where two lower ones would have fitted"
     "2  NGC 253  B           1    400s  2.000  19:04:32 to 19:16:08",
   ]
 
-  before = editor.overview()
+  before = editor.heading_and_lists()
   expect editor.reply("plan").starts_with("nothing that's waiting can be placed.")
-  expect editor.overview() == before
+  expect editor.heading_and_lists() == before
 }
 
 test "plan fills the time until a target rises, and leaves the rest waiting" {
@@ -395,9 +395,10 @@ test "a gap that would break the sequence is refused, and changes nothing" {
   )
 
   var editor = editor_after(["add {first}", "add {second}", "want M51 V 6 600"])
-  before = editor.overview()
+  before = editor.heading_and_lists()
   expect editor.reply("readout {gap}").starts_with(reason)
-  expect editor.overview() == before and editor.reply("help").contains("each readout takes 20s.")
+  expect editor.heading_and_lists() == before
+    and editor.reply("help").contains("each readout takes 20s.")
 }
 
 test "export gives the gap first, unless it's the site's" {
@@ -410,12 +411,13 @@ test "export gives the gap first, unless it's the site's" {
 
 test "what only fits with the new gap is made again by its export" {
   var editor = editor_after(["readout 5", "add NGC 253 V 30 30", "want NGC 253 R 30 30"])
-  expect editor_after(editor.reply("export").lines()).overview() == editor.overview()
+  expect editor_after(editor.reply("export").lines()).heading_and_lists()
+    == editor.heading_and_lists()
 }
 
 test "an exposure that a longer gap leaves no time for keeps its place on the waiting list" {
   var editor = editor_after(["readout 5", "want NGC 253 V 30 30", "want M31 V 4 600"])
-  before = editor.overview()
+  before = editor.heading_and_lists()
   expect editor.reply("readout 20").lines()[3..] == [
     "1  NGC 253  V          30     30s  2.000  not tonight",
     "2  M31      V           4    600s  2.000  19:04:32 to 22:24:49",
@@ -426,7 +428,7 @@ test "an exposure that a longer gap leaves no time for keeps its place on the wa
   expect planned.reply("plan").starts_with("nothing that's waiting can be placed.")
 
   _ = editor.run("readout 5")
-  expect editor.overview() == before
+  expect editor.heading_and_lists() == before
 }
 
 test "an exposure that has no time to start is made again by the export" {
@@ -451,7 +453,7 @@ test "an exposure that has no time to start is made again by the export" {
     "add M31 V 100 5 under 2.000",
     "add M42 V 3 300 under 2.000",
   ]
-  expect editor_after(lines).overview() == editor.overview()
+  expect editor_after(lines).heading_and_lists() == editor.heading_and_lists()
 }
 
 // The steps above seldom leave an exposure with no time to start, and this often does.
@@ -463,5 +465,6 @@ test "whatever the gap is changed to, both lists last, and their export makes th
   before = copy editor
   _ = editor.run("readout {gap}")
   expect editor.summary() == before.summary() and editor.waiting == before.waiting
-  expect editor_after(editor.reply("export").lines()).overview() == editor.overview()
+  expect editor_after(editor.reply("export").lines()).heading_and_lists()
+    == editor.heading_and_lists()
 }

@@ -7,7 +7,7 @@ import ./startup { Options }
 // Returns the exit code, which is 1 if any line was refused, so that a script can tell.
 pub fn run(options: Options) -> u8 {
   var editor = startup.open_editor(options)
-  Console.print(editor.overview())
+  Console.print(editor.heading_and_lists())
   var input = io.stdin(), exit_code: u8 = 0
   while input.read_line() is some(line) {
     match session.answer(edit editor, line.utf8_lossy(), reply => Console.print(reply)) {

@@ -23,7 +23,7 @@ pub fn answer<E>(edit editor: Editor, line: Str, print: fn(Str) fails E) -> Outc
 // What a session at a terminal prints first.
 pub fn greeting(editor: Editor) -> Text {
   hint = if Terminal.is_terminal(:output) { " Tab completes a target's name." } else { "" }
-  "{editor.overview()}\nType help for the commands.{hint}"
+  "{editor.heading_and_lists()}\nType help for the commands.{hint}"
 }
 
 // What a session at a terminal prints last, unless both lists are empty. They're kept nowhere else,
