@@ -24,38 +24,73 @@ pub fn Report.heading(self, site_name: Str) -> Text {
   "{site_name}, night of {@night.evening}: dusk {@time(0)}, morning twilight {@time(@night.dawn)}"
 }
 
-table Column | title: Str | align: unicode.Align {
-  number     | "#"        | :right
-  start      | "Start"    | :left
-  end        | "End"      | :left
-  target     | "Target"   | :left
-  filter     | "Filter"   | :left
-  count      | "Count"    | :right
-  length     | "Length"   | :right
-  worst      | "Airmass"  | :right
-  limit      | "Limit"    | :right
+table Column | title: Str  | align: unicode.Align {
+  number     | "#"         | :right
+  start      | "Start"     | :left
+  end        | "End"       | :left
+  target     | "Target"    | :left
+  filter     | "Filter"    | :left
+  count      | "Count"     | :right
+  length     | "Length"    | :right
+  worst      | "Airmass"   | :right
+  limit      | "Limit"     | :right
+  can_start  | "Can start" | :left
+}
+
+const sequence_columns: List<Column> = [
+  :number,
+  :start,
+  :end,
+  :target,
+  :filter,
+  :count,
+  :length,
+  :worst,
+  :limit,
+]
+
+const waiting_columns: List<Column> = [
+  :number,
+  :target,
+  :filter,
+  :count,
+  :length,
+  :limit,
+  :can_start,
+]
+
+// The cells that an exposure has in either list.
+data Cells { number: Text, target: Text, filter: Text, count: Text, length: Text, limit: Text }
+
+// This is inlined because every edit prints every row again.
+inline fn Cells.new(index: Size, exposure: Exposure) -> Cells {
+  Cells {
+    number: "{index + 1}",
+    target: exposure.target.name,
+    filter: exposure.filter,
+    count: "{exposure.count}",
+    length: "{exposure.length}s",
+    limit: "{exposure.limit}",
+  }
+}
+
+// Lines the rows up under their columns' titles.
+fn tabulate(columns: [Column], take rows: List<List<Text>>) -> Text {
+  rows.insert(0, columns.map(column => Text(column.title)))
+  unicode.format_table(rows, columns.map(column => column.align))
 }
 
 pub fn Report.listing(self, sequence: Sequence) -> Text {
   last = sequence.slots.last() else return "The sequence is empty."
-  var rows: List<List<Text>> = [Column.all.map(column => Text(column.title))]
+
+  var rows = List<List<Text>>()
   for index, slot in sequence.slots {
-    exposure = slot.exposure
-    rows.push([
-      "{index + 1}",
-      @time(slot.start),
-      @time(slot.end),
-      exposure.target.name,
-      exposure.filter,
-      "{exposure.count}",
-      "{exposure.length}s",
-      "{slot.worst}",
-      "{exposure.limit}",
-    ])
+    Cells { number, target, filter, count, length, limit } = Cells(index, slot.exposure)
+    (start, end, worst) = (@time(slot.start), @time(slot.end), "{slot.worst}")
+    rows.push([number, start, end, target, filter, count, length, worst, limit])
   }
 
-  unicode.format_table(rows, Column.all.map(column => column.align))
-    + "{span(@night.dawn - last.end)} left before twilight."
+  tabulate(sequence_columns, rows) + "{span(@night.dawn - last.end)} left before twilight."
 }
 
 fn Report.stretches(self, windows: [Window]) -> Text {
@@ -63,25 +98,17 @@ fn Report.stretches(self, windows: [Window]) -> Text {
   windows.map(window => "{@time(window.first)} to {@time(window.last)}").join(", ")
 }
 
-const waiting_columns: List<Column> = [:number, :target, :filter, :count, :length, :limit]
-
 pub fn Report.waiting_list(self, waiting: [Exposure], gap: Gap) -> Text {
   if waiting.is_empty() { return "Nothing is waiting." }
 
-  var rows: List<List<Text>> = [waiting_columns.map(column => Text(column.title)) + ["Can start"]]
+  var rows = List<List<Text>>()
   for index, exposure in waiting {
-    rows.push([
-      "{index + 1}",
-      exposure.target.name,
-      exposure.filter,
-      "{exposure.count}",
-      "{exposure.length}s",
-      "{exposure.limit}",
-      @stretches(exposure.start_times(@night, gap)),
-    ])
+    Cells { number, target, filter, count, length, limit } = Cells(index, exposure)
+    can_start = @stretches(exposure.start_times(@night, gap))
+    rows.push([number, target, filter, count, length, limit, can_start])
   }
 
-  "Waiting:\n" + unicode.format_table(rows, waiting_columns.map(column => column.align)).trim_end()
+  "Waiting:\n" + tabulate(waiting_columns, rows).trim_end()
 }
 
 // Lists the times at which each target is under the limit.
