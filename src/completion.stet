@@ -42,6 +42,8 @@ fn shared_size(a: Str, b: Str) -> Size { a.bytes.common_prefix(b.bytes).size }
 // what was typed, so if that would rule out a match, the list ends with the match that shares the
 // least.
 fn shortlist(offered: [Text], matches: [Text], typed: Str) -> List<Text> {
+  // The 20 is README.md's limit. It's written out so that a slip in `max_candidates` would break
+  // this claim.
   claim result.size <= 20 and result.first() == offered.first()
 
   // Nothing that the prompt could fill in rules out a match.

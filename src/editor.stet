@@ -123,7 +123,8 @@ fn Editor.has_no_time_to_start(self, exposure: Exposure) -> Bool {
   exposure.start_times(@sequence.night, @sequence.gap).is_empty()
 }
 
-// The waiting list that `want` leaves, or none if it's refused.
+// The waiting list that `want` leaves, or none if it's refused. The 16 is README.md's limit. It's
+// written out so that a slip in `max_waiting` would break the claims that use this.
 spec fn Editor.with_wanted(self, request: Request) -> [Exposure]? {
   exposure = try @requested(request)
   can_start = exposure.can_start(@sequence.night, @sequence.gap)

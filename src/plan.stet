@@ -22,7 +22,7 @@ pub fn Refusal.message(self) -> Text {
 pub data Plan { sequence: Sequence, waiting: List<Exposure>, order: List<Size> }
 
 // Whether `after` has all of `before` in its order and some of what's waiting, each once and
-// unaltered. Any Sequence keeps the rules, so this is what the ticket calls a valid result.
+// unaltered. Any Sequence keeps the rules, so these are the valid results that `make` chooses from.
 pub spec fn is_result(
   after: Sequence,
   order: [Size],
@@ -89,7 +89,8 @@ pub fn make(before: Sequence, waiting: [Exposure]) -> Plan {
     }
   }
 
-  // It's refused only for a reason that's true.
+  // It's refused only for a reason that's true. The 100 is README.md's limit. It's written out so
+  // that a slip in `max_kept` would break this claim.
   claim (fails Refusal.nothing_waiting) == waiting.is_empty()
   claim (fails Refusal.too_many_kept) == (not waiting.is_empty() and before.slots.size > 100)
   claim if fails Refusal.nothing_fits {
@@ -118,7 +119,7 @@ pub fn make(before: Sequence, waiting: [Exposure]) -> Plan {
 
   found = problem.best_order()
 
-  // This shows that the panic below is never reached.
+  // The sequence as it stands is one allowed order, so the search finds some order.
   proof leaving_it_is_allowed(problem, before, waiting)
   prove found is not none
   order = found else panic("the sequence is valid as it stands")
@@ -136,7 +137,7 @@ pub fn make(before: Sequence, waiting: [Exposure]) -> Plan {
 
   arranged = order.map(index => exposures[index])
 
-  // Nor is the one below this.
+  // An order that the search allows keeps the sequence's rules, so laying it out can't fail.
   proof allowed_order_fits(problem, order, arranged, before, waiting)
   prove sequence.fits(arranged, before.night, before.gap)
   planned = Sequence(before.night, before.gap, arranged) catch _ {

@@ -21,7 +21,8 @@ fn drawn_exposure(edit rng: random.Rng, index: Size) -> Exposure {
 }
 
 // A slow model: every valid sequence that begins with `start`, and goes on with all that's `kept`.
-// They come in the order of the ticket's third step.
+// They come in the order that breaks a tie: where two first differ, a kept exposure comes first, or
+// else the one that's higher on the waiting list.
 fn results(start: Sequence, kept: [Exposure], waiting: [Exposure]) -> List<Sequence> {
   var found: List<Sequence> = if kept.is_empty() { [start] } else { [] }
   for i, next in kept.first_items(1) + waiting {

@@ -1,7 +1,7 @@
 // Finds the best order for jobs that run back to back from second 0.
 //
 // With no idle time, which jobs are done fixes when the next one starts, whatever their order was.
-// So each such state is scored just once, and there are at most 101 × 2^16 of them.
+// So each such state is scored just once, and there are at most (max_kept + 1) × 2^max_waiting.
 part proofs/search
 
 pub const max_kept = 100
@@ -103,7 +103,8 @@ fn Problem.after(self, state: State, job: Size) -> State {
 }
 
 // An order's score is the `left` that it ends with times this, plus its costs. The lowest is best.
-// No 116 costs add up to this much, so they only decide between orders that place the same jobs.
+// The costs of `max_kept + max_waiting` jobs never add up to this much, so they only decide between
+// orders that place the same jobs.
 const left_weight = 1 << 39
 const impossible = 1 << 60
 

@@ -8,7 +8,7 @@ spec fn Problem.has_state(self, state: State) -> Bool {
   state.next <= @kept and state.left < @sets()
 }
 
-spec fn has_bit(set: Size, at: Int) -> Bool { 0 <= at < 16 and (set & (1 << at)) != 0 }
+spec fn has_bit(set: Size, at: Int) -> Bool { 0 <= at < max_waiting and (set & (1 << at)) != 0 }
 
 spec fn Problem.waits(self, left: Size, job: Int) -> Bool { has_bit(left, @jobs.size - 1 - job) }
 
@@ -16,24 +16,24 @@ spec fn Problem.is_done(self, state: State, job: Int) -> Bool {
   if job < @kept { job < state.next } else { not @waits(state.left, job) }
 }
 
-// What the bits of `left` mean.
+// What the bits of `left` mean. It has up to `max_waiting` of them, which have to fit in a u16.
 
 proof fn all_bits(count: Size) {
-  require count <= 16
-  claim every at in 0..16 { has_bit((1 << count) - 1, at) == (at < count) } by bits
+  require count <= max_waiting
+  claim every at in 0..max_waiting { has_bit((1 << count) - 1, at) == (at < count) } by bits
 }
 
 proof fn bit_cleared(set: u16, at: Size) {
-  require at < 16 and has_bit(set, at)
+  require at < max_waiting and has_bit(set, at)
   claim 1 << at <= set by bits
-  claim every other in 0..16 {
+  claim every other in 0..max_waiting {
     has_bit(set - (1 << at), other) == (other != at and has_bit(set, other))
   } by bits
 }
 
 proof fn higher_bit_wins(a: u16, b: u16, at: Size) {
-  require at < 16 and has_bit(a, at) and not has_bit(b, at)
-  require every higher in 0..16 {
+  require at < max_waiting and has_bit(a, at) and not has_bit(b, at)
+  require every higher in 0..max_waiting {
     if higher > at and has_bit(b, higher) { has_bit(a, higher) }
   }
 
@@ -41,13 +41,13 @@ proof fn higher_bit_wins(a: u16, b: u16, at: Size) {
 }
 
 proof fn same_bits(a: u16, b: u16) {
-  require every at in 0..16 { has_bit(a, at) == has_bit(b, at) }
+  require every at in 0..max_waiting { has_bit(a, at) == has_bit(b, at) }
   claim a == b by bits
 }
 
 proof fn no_higher_bits(set: u16, count: Size) {
-  require count <= 16 and set < 1 << count
-  claim every at in 0..16 {
+  require count <= max_waiting and set < 1 << count
+  claim every at in 0..max_waiting {
     if has_bit(set, at) { at < count }
   } by bits
 }
@@ -329,7 +329,7 @@ proof fn best_ends(problem: Problem, rows: [Row], order: [Size]) {
 
 proof fn left_is_unplaced(problem: Problem, order: [Size]) {
   require problem.allows(order)
-  claim every at in 0..16 {
+  claim every at in 0..max_waiting {
     has_bit(problem.state_after(order).left, at)
       == (at < problem.jobs.size - problem.kept and not order.has(problem.jobs.size - 1 - at))
   }
