@@ -47,7 +47,7 @@ These are the ones that neither SPEC.md nor README.md gives.
   never taken for M31.
 - A filter has to be one of the site's, in the same case, since r and R are different filters.
 - `want` is read, checked and completed as `add` is, and allows repeats.
-- `find` gives the 20 best matches.
+- `find` gives the 20 best matches, and a whole name's own target comes first, as it does for Tab.
 - The waiting list is always printed by `want`, `unwant` and `plan`. Otherwise it's printed only by
   `show`, `readout` and `export`, and only if anything is waiting.
 - `export` has a `readout` line before the `add` lines if the gap isn't the site's. If something that's
@@ -62,8 +62,7 @@ These are the ones that neither SPEC.md nor README.md gives.
   rule out another match, the line stays, and that match is listed after them.
 - **Keys** that are typed while the editor is starting, or running a command or a paste, take effect
   when that's done, even Ctrl-C, Ctrl-D and Ctrl-Z. Ctrl-C drops the line that's being typed, and
-  without the prompt, so do `Ctrl-\` and Ctrl-Z. At the prompt, a Ctrl-Space is taken for Ctrl-D if it's
-  typed while the editor is suspended, or on an unfinished line before it's run.
+  without the prompt, so do `Ctrl-\` and Ctrl-Z.
 - **Leaving** by `quit` or Ctrl-D asks nothing, and prints the export even straight after an `export`.
   With piped commands it prints nothing. After SIGTERM or SIGHUP, lines that haven't begun aren't run.
   The editor then has 10 seconds to print the export, and ends without it if the output is stuck.
